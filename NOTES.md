@@ -1,0 +1,25 @@
+# Notes
+
+## Open questions
+SPEC.md leaves these open. Each says what the program does today.
+
+- **Are columns that stand on an interlocked base towers?** No: the base joins them. Nothing holds
+  their tops, though, so the report notes them without failing the stack.
+- **How much air is enough?** The packhouse gives no minimum, so a stack fails for air only if no
+  channel at all is open. A strip of pallet that no layer covers counts as a channel, even at the edge.
+- **Does a vent hole give support?** Yes. A square with a hole is still part of its carton, both for
+  the carton that rests and for the one below.
+- **Can cartons overhang the pallet?** No: a drawing is exactly the pallet's size. So a layer can take
+  a quarter turn only on a square pallet.
+
+## Rules that must always hold
+1. Every outline that I draw is counted as one carton of a size that I declared, or my plan is refused.
+   No mark is ignored.
+2. Turning or mirroring a layer never loses, resizes or overlaps a carton, and its holes move with it.
+3. A carton's support is exactly the number of its squares that lie on a carton of the layer below.
+4. A carton is called poorly supported exactly when it's under my minimum, with no rounding. One that
+   hangs in the air never passes.
+5. Cartons are in the same tower exactly when a chain of cartons, each resting on or under the next,
+   joins them.
+6. An air channel is called open only if every layer leaves it clear, and no open one is missed.
+7. A stack never passes with a poorly supported carton, separate towers or no open air channel.
