@@ -1,0 +1,47 @@
+// The grid that a pallet is drawn on, as seen from above.
+
+// x runs to the right and y down the drawing, both from 0.
+pub data Square { x: Int, y: Int }
+
+// People count rows and columns from 1.
+pub fn Square.place(self) -> Text { "row {@y + 1}, column {@x + 1}" }
+
+// A rectangle of squares. `right` and `bottom` are just outside it.
+pub data Rect { left: Int, top: Int, right: Int, bottom: Int } where left < right and top < bottom
+
+pub fn Rect.width(self) -> Int { @right - @left }
+pub fn Rect.depth(self) -> Int { @bottom - @top }
+pub fn Rect.area(self) -> Int { @width() * @depth() }
+pub fn Rect.corner(self) -> Square { Square { x: @left, y: @top } }
+
+pub fn Rect.has(self, square: Square) -> Bool {
+  @left <= square.x < @right and @top <= square.y < @bottom
+}
+
+// Lists the squares in reading order.
+pub fn Rect.squares(self) -> List<Square> {
+  claim every square: Square { result.has(square) == @has(square) }
+  claim result.size == (@right - @left) * (@bottom - @top)
+
+  var squares = List<Square>()
+  for y in @top..@bottom {
+    invariant squares.size == (@right - @left) * (y - @top)
+    invariant every square: Square { squares.has(square) == (@has(square) and square.y < y) }
+
+    for x in @left..@right {
+      invariant squares.size == (@right - @left) * (y - @top) + (x - @left)
+      invariant every square: Square {
+        squares.has(square) == (@has(square) and (square.y < y or (square.y == y and square.x < x)))
+      }
+
+      squares.push(Square { x, y })
+    }
+  }
+
+  squares
+}
+
+pub type Length = Int where it >= 1
+pub data Pallet { width: Length, depth: Length }
+
+pub fn Pallet.deck(self) -> Rect { Rect { left: 0, top: 0, right: @width, bottom: @depth } }
