@@ -1,0 +1,187 @@
+// Reads a plan: the declarations and drawings, in any order, and then the stacking list.
+import ./drawing
+import ./grid { Length, Pallet }
+import ./layers { CartonSize, Layer, Side, find_size }
+
+// A minimum of 0 would pass a carton that hangs in the air.
+pub type Percent = Int where 1 <= it <= 100
+
+// One layer of the stack. Those that repeat share their Layer.
+pub data Level { label: Text, layer: Frozen<Layer> }
+
+pub data Plan {
+  pallet: Pallet,
+  minimum_support: Percent,
+  sizes: List<CartonSize>,
+  stack: List<Level>,  // from the bottom up
+}
+
+pub data PlanError { line: Int? = none, column: Int? = none, message: Text }
+
+pub fn PlanError.describe(self) -> Text {
+  line = @line else return @message
+  column = @column else return "line {line}: {@message}"
+  "line {line}, column {column}: {@message}"
+}
+
+// `text` has no comment, and no space at either end.
+data Line { number: Int, indent: Int, text: Text }
+
+fn Line.error(self, message: Str) -> PlanError { PlanError { line: @number, message } }
+
+// Blank lines are kept, since they end drawings. Lines that only hold a comment aren't.
+fn split_lines(text: Str) -> List<Line> {
+  var lines = List<Line>()
+  for index, whole in text.trim_prefix("\u{feff}").lines() {
+    (content, comment) = whole.cut('#')
+    if content.is_blank() and comment is not none { continue }
+    indent = content.size - content.trim_start().size
+    lines.push(Line { number: index + 1, indent, text: content.trim() })
+  }
+
+  lines
+}
+
+// Commas and colons belong to the stacking list, and names are printed in the report.
+fn parse_name(line: Line, word: Str) -> Text {
+  if word.char_list().any(c => c is ',' | ':' or c.is_unsafe_to_print()) {
+    fail line.error("a name can't have a comma, a colon or a control character")
+  }
+
+  word
+}
+
+fn parse_pallet(line: Line) -> Pallet {
+  usage = line.error("expected `pallet WIDTH x DEPTH` in grid squares, as in `pallet 12 x 10`")
+  [_, width, "x", depth] = line.text.words().list() else fail usage
+  Pallet {
+    width: Length.of(width.to_int() else fail usage) else fail usage,
+    depth: Length.of(depth.to_int() else fail usage) else fail usage,
+  }
+}
+
+fn parse_minimum(line: Line) -> Percent {
+  usage = line.error("expected a whole percentage from 1 to 100, as in `minimum support 75%`")
+  [_, "support", amount] = line.text.words().list() else fail usage
+  digits = amount.strip_suffix("%") else fail usage
+  Percent.of(digits.to_int() else fail usage) else fail usage
+}
+
+fn parse_size(line: Line) -> CartonSize {
+  usage = line.error("expected `carton NAME WIDTH x DEPTH` in grid squares, as in `carton A 4 x 3`")
+  too_small = line.error("each side of a carton needs at least 2 squares, for its corners")
+  [_, name, width, "x", depth] = line.text.words().list() else fail usage
+  CartonSize {
+    name: parse_name(line, name),
+    width: Side.of(width.to_int() else fail usage) else fail too_small,
+    depth: Side.of(depth.to_int() else fail usage) else fail too_small,
+  }
+}
+
+data Drawing { heading: Line, rows: List<Line> }
+
+fn Drawing.read(self, pallet: Pallet, sizes: [CartonSize]) -> Layer {
+  if @rows.size != pallet.depth {
+    fail @heading.error(
+      "this drawing is {@rows.size} deep, but the pallet is {pallet.depth} deep. "
+        + "A drawing runs to the next blank line"
+    )
+  }
+
+  layer = drawing.read(@rows.map(row => row.text), pallet, sizes) catch e {
+    row = @rows[e.square.y]
+    fail PlanError { line: row.number, column: row.indent + e.square.x + 1, message: e.message }
+  }
+
+  if layer.cartons.is_empty() { fail @heading.error("this layer has no cartons") }
+  layer
+}
+
+// All that comes before the stacking list.
+data Declarations {
+  pallet: Pallet? = none,
+  minimum_support: Percent? = none,
+  sizes: List<CartonSize> = [],
+  drawings: Map<Text, Drawing> = Map(),
+}
+
+fn Declarations.add_size(edit self, line: Line) {
+  size = parse_size(line)
+  if @sizes.any(other => other.name == size.name) {
+    fail line.error("carton {size.name} is declared twice")
+  }
+
+  if find_size(@sizes, size.width, size.depth) is some(other) {
+    fail line.error("a drawing couldn't tell {size.name} from {other.name}, which is the same size")
+  }
+
+  @sizes.push(size)
+}
+
+fn Declarations.add_drawing(edit self, heading: Line, rows: [Line]) {
+  [_, word] = heading.text.words().list() else fail heading.error("expected `layer NAME`")
+  name = parse_name(heading, word)
+  if @drawings.has(name) { fail heading.error("layer {name} is drawn twice") }
+  @drawings[name] = Drawing { heading, rows }
+}
+
+fn parse_declarations(lines: [Line]) -> Declarations {
+  var declared = Declarations {}, next = 0
+  while next < lines.size {
+    line = lines[next]
+    next += 1
+    keyword = line.text.words().first() else continue
+    match keyword {
+      "pallet" => {
+        if declared.pallet is not none { fail line.error("the pallet is declared twice") }
+        declared.pallet = parse_pallet(line)
+      }
+      "minimum" => {
+        if declared.minimum_support is not none { fail line.error("the minimum is declared twice") }
+        declared.minimum_support = parse_minimum(line)
+      }
+      "carton" => declared.add_size(line)
+      "layer" => {
+        first_row = next
+        while next < lines.size and not lines[next].text.is_empty() { next += 1 }
+        declared.add_drawing(line, lines[first_row..next])
+      }
+      else => fail line.error("expected pallet, minimum, carton, layer, or stack alone on its line")
+    }
+  }
+
+  declared
+}
+
+fn parse_stack(lines: [Line], drawn: Map<Text, Frozen<Layer>>) -> List<Level> {
+  var stack = List<Level>()
+  for line in lines {
+    if line.text.is_empty() { continue }
+    layer = drawn.get(line.text) else fail line.error("no layer called {line.text} is drawn")
+    stack.push(Level { label: line.text, layer })
+  }
+
+  stack
+}
+
+fn missing(example: Str) -> PlanError {
+  PlanError { message: "the plan needs a line like `{example}`" }
+}
+
+pub fn parse(text: Str) -> Plan {
+  lines = split_lines(text)
+  heading = lines.find_where(line => line.text == "stack")
+  declared = parse_declarations(lines[..heading else lines.size])
+  pallet = declared.pallet else fail missing("pallet 12 x 10")
+  minimum_support = declared.minimum_support else fail missing("minimum support 75%")
+
+  var drawn = Map<Text, Frozen<Layer>>()
+  for name, picture in declared.drawings {
+    drawn[name] = Frozen.of(picture.read(pallet, declared.sizes))
+  }
+
+  stack_at = heading else fail PlanError { message: "the plan needs a `stack` line and a list" }
+  stack = parse_stack(lines[stack_at + 1..], drawn)
+  if stack.is_empty() { fail lines[stack_at].error("the stacking list is empty") }
+  Plan { pallet, minimum_support, sizes: declared.sizes, stack }
+}

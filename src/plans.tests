@@ -1,0 +1,72 @@
+const plan = """
+  pallet 4 x 2
+  minimum support 75%
+  carton small 2 x 2
+  carton long 4 x 2
+  layer A
+    ++..
+    ++..
+
+  stack
+    A
+  """
+
+// Says why the plan above is refused after one edit.
+fn refusal(part: Str, replacement: Str) -> Text {
+  _ = parse(plan.replace(part, replacement)) catch e { return e.describe() }
+  "accepted"
+}
+
+test "a plan gives its pallet, its minimum, its sizes and its stack" {
+  parsed = parse(plan + "\n\nA")
+  expect parsed.pallet == Pallet { width: 4, depth: 2 }
+  expect parsed.minimum_support == 75
+  expect parsed.sizes.map(size => size.name) == ["small", "long"]
+  expect parsed.stack.map(level => (level.label, level.layer.cartons.size)) == [("A", 1), ("A", 1)]
+}
+
+test "comments, Windows line endings and a byte order mark change nothing" {
+  expect parse("\u{feff}" + plan.replace("\n", "\r\n")) == parse(plan)
+  expect parse(plan.replace("++..\n", "++..  # a row\n# a comment\n")) == parse(plan)
+}
+
+test "a mistake in a drawing is placed by its line and column in the file" {
+  expect refusal("++..\n\n", "# a comment\n  ++.x\n\n")
+    == "line 8, column 6: a drawing can only have the marks + - | o . and spaces"
+  expect refusal("4 x 2\nminimum", "4 x 3\nminimum")
+    .starts_with("line 5: this drawing is 2 deep, but the pallet is 3 deep")
+  expect refusal("++", "..") == "line 5: this layer has no cartons"
+  expect refusal("stack", "layer unused\n+-+.\n+-+.\n\nstack")
+    == "line 10, column 1: this outline is 3 x 2, which isn't a declared size"
+}
+
+test "numbers are checked" {
+  bad_pallet = each("pallet 0 x 2", "pallet 4 x -2", "pallet 4", "pallet 9223372036854775808 x 2")
+  expect refusal("pallet 4 x 2", bad_pallet).starts_with("line 1: expected `pallet WIDTH x DEPTH`")
+  expect refusal("75%", each("0%", "101%", "75", "7.5%"))
+    .starts_with("line 2: expected a whole percentage from 1 to 100")
+  expect refusal("2 x 2", "2 x 1")
+    == "line 3: each side of a carton needs at least 2 squares, for its corners"
+  expect refusal("2 x 2", "2 x two").starts_with("line 3: expected `carton NAME WIDTH x DEPTH`")
+  expect refusal("pallet 4", "pallet 9223372036854775807").starts_with("line 6, column 7: this row")
+}
+
+test "nothing may be declared twice" {
+  expect refusal("stack", "pallet 4 x 2\nstack") == "line 9: the pallet is declared twice"
+  expect refusal("stack", "minimum support 1%\nstack") == "line 9: the minimum is declared twice"
+  expect refusal("stack", "layer A\n\nstack") == "line 9: layer A is drawn twice"
+  expect refusal("long", "small") == "line 4: carton small is declared twice"
+  expect refusal("small 2 x 2", "small 2 x 4")
+    == "line 4: a drawing couldn't tell long from small, which is the same size"
+}
+
+test "a missing or unknown part is named" {
+  expect refusal("pallet 4 x 2", "") == "the plan needs a line like `pallet 12 x 10`"
+  expect refusal("minimum support 75%", "") == "the plan needs a line like `minimum support 75%`"
+  expect refusal("stack\n  A", "") == "the plan needs a `stack` line and a list"
+  expect refusal("stack\n  A", "stack") == "line 9: the stacking list is empty"
+  expect refusal("stack\n  A", "stack\nB") == "line 10: no layer called B is drawn"
+  expect refusal("carton long", "box long").starts_with("line 4: expected pallet, minimum, carton")
+  expect refusal("long", each("a,b", "a:b", "a\u{1b}b"))
+    == "line 4: a name can't have a comma, a colon or a control character"
+}
