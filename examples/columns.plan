@@ -17,6 +17,4 @@ layer A
 
 # Every carton stands squarely on the one below. All the holes line up, but nothing is tied.
 stack
-  A
-  A
-  A
+  repeat 3: A

@@ -2,9 +2,8 @@
 import ./drawing
 import ./grid { Length, Pallet }
 import ./layers { CartonSize, Layer, Side, find_size }
-
-// A minimum of 0 would pass a carton that hangs in the air.
-pub type Percent = Int where 1 <= it <= 100
+import ./moves { Move }
+import ./support { Percent }
 
 // One layer of the stack. Those that repeat share their Layer.
 pub data Level { label: Text, layer: Frozen<Layer> }
@@ -153,12 +152,42 @@ fn parse_declarations(lines: [Line]) -> Declarations {
   declared
 }
 
+// Reads a layer's name and then its moves, which are made in the order that they're written.
+fn parse_level(line: Line, entry: Str, drawn: Map<Text, Frozen<Layer>>) -> Level {
+  words = entry.words().list()
+  name = words.first() else fail line.error("expected a layer's name")
+  var layer = drawn.get(name) else fail line.error("no layer called {name} is drawn")
+  for pair in words[1..].chunks(2) {
+    written = pair.join(" ")
+    move = Move.all.first_where(each_move => each_move.words == written) else {
+      known = Move.all.map(each_move => each_move.words).join(", ")
+      fail line.error("`{written}` isn't one of: {known}")
+    }
+
+    if not move.fits(layer.pallet) { fail line.error("a quarter turn needs a square pallet") }
+    layer = Frozen.of(move.layer(layer))
+  }
+
+  Level { label: words.join(" "), layer }
+}
+
+// Splits `repeat 3: A, B` into its count and its layers. A line with no colon is stacked once.
+fn parse_repeat(line: Line) -> (Int, Str) {
+  (prefix, some(entries)) = line.text.cut(':') else return (1, line.text)
+  usage = line.error("expected a count of 1 or more, as in `repeat 3: A, B`")
+  ["repeat", digits] = prefix.words().list() else fail usage
+  count = digits.to_int() else fail usage
+  if count < 1 { fail usage }
+  (count, entries)
+}
+
 fn parse_stack(lines: [Line], drawn: Map<Text, Frozen<Layer>>) -> List<Level> {
   var stack = List<Level>()
   for line in lines {
     if line.text.is_empty() { continue }
-    layer = drawn.get(line.text) else fail line.error("no layer called {line.text} is drawn")
-    stack.push(Level { label: line.text, layer })
+    (count, entries) = parse_repeat(line)
+    levels = entries.split(',').map(entry => parse_level(line, entry, drawn))
+    for _ in 0..count { stack.extend(levels) }
   }
 
   stack

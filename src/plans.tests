@@ -70,3 +70,30 @@ test "a missing or unknown part is named" {
   expect refusal("long", each("a,b", "a:b", "a\u{1b}b"))
     == "line 4: a name can't have a comma, a colon or a control character"
 }
+
+fn stack_of(list: Str) -> List<Level> { parse(plan.replace("stack\n  A", "stack\n{list}")).stack }
+
+test "layers repeat in the order that they're listed" {
+  stack = stack_of("A mirrored front-back\nrepeat 2: A,A  turned 180\nA, A")
+  expect stack.map(level => level.label)
+    == ["A mirrored front-back", "A", "A turned 180", "A", "A turned 180", "A", "A"]
+  expect stack.map(level => level.layer.cartons[0].outline.left) == [0, 0, 2, 0, 2, 0, 0]
+}
+
+test "moves are made in the order that they're written" {
+  square_plan =
+    "pallet 3 x 3\nminimum support 1%\ncarton c 2 x 2\nlayer A\n++.\n++.\n...\n\nstack\n"
+  list = "A turned 90 mirrored left-right, A mirrored left-right turned 90"
+  expect parse(square_plan + list).stack
+      .map(level => level.layer.cartons[0].outline.corner().place())
+    == ["row 1, column 1", "row 2, column 2"]
+}
+
+test "a mistake in the stacking list is refused" {
+  expect refusal("  A", each("repeat 0: A", "repeat -1: A", "repeat: A", "3: A", "repeat x: A"))
+    == "line 10: expected a count of 1 or more, as in `repeat 3: A, B`"
+  expect refusal("  A", each("A,", "repeat 2:")) == "line 10: expected a layer's name"
+  expect refusal("  A", "A turned 90") == "line 10: a quarter turn needs a square pallet"
+  expect refusal("  A", "A turned 45").starts_with("line 10: `turned 45` isn't one of: turned 90, ")
+  expect refusal("  A", "A mirrored").starts_with("line 10: `mirrored` isn't one of")
+}
