@@ -14,30 +14,55 @@ pub data Support {
   contacts: List<Contact>,  // empty in the bottom layer
 }
 
-pub spec fn is_covered(layer: Layer, square: Square) -> Bool {
-  any carton in layer.cartons { carton.outline.has(square) }
+pub spec fn is_covered(layer: Layer, x: Int, y: Int) -> Bool {
+  any carton in layer.cartons {
+    carton.outline.left <= x < carton.outline.right
+      and carton.outline.top <= y < carton.outline.bottom
+  }
 }
 
-pub fn on_pallet(outline: Rect) -> Support {
+pub spec fn covered_in_row(layer: Layer, y: Int, left: Int, right: Int) -> Int {
+  range_list(left, right).count(x => is_covered(layer, x, y))
+}
+
+pub spec fn covered_under(outline: Rect, layer: Layer) -> Int {
+  range_list(outline.top, outline.bottom)
+    .sum(y => covered_in_row(layer, y, outline.left, outline.right))
+}
+
+pub spec fn area_of(outline: Rect) -> Int {
+  (outline.right - outline.left) * (outline.bottom - outline.top)
+}
+
+fn on_pallet(outline: Rect) -> Support {
   Support { supported: outline.area(), area: outline.area(), contacts: [] }
 }
 
-pub fn on_layer(outline: Rect, below: Layer) -> Support {
-  claim result.area == outline.squares().size
-  claim result.supported == outline.squares().count(square => is_covered(below, square))
+fn on_layer(outline: Rect, below: Layer) -> Support {
+  claim result.area == area_of(outline)
+  claim result.supported == covered_under(outline, below)
 
-  squares = outline.squares()
   var supported = 0, shares = Map<Size, Int>()
-  for at, square in squares {
-    invariant supported == squares[..at].count(done => is_covered(below, done))
+  for y in outline.top..outline.bottom {
+    invariant supported == range_list(outline.top, y)
+      .sum(row => covered_in_row(below, row, outline.left, outline.right))
 
-    carton = below.carton_at(square) else continue
-    supported += 1
-    shares.increment(carton)
+    spec in_earlier_rows = supported
+    for x in outline.left..outline.right {
+      invariant supported == in_earlier_rows + covered_in_row(below, y, outline.left, x)
+
+      carton = below.carton_at(Square { x, y }) else continue
+      supported += 1
+      shares.increment(carton)
+    }
   }
 
-  contacts = shares.map((carton, share) => Contact { carton, squares: share })
-  Support { supported, area: squares.size, contacts: contacts.sorted_by(contact => contact.carton) }
+  contacts = shares.map((carton, squares) => Contact { carton, squares })
+  Support {
+    supported,
+    area: outline.area(),
+    contacts: contacts.sorted_by(contact => contact.carton),
+  }
 }
 
 pub fn Support.is_poor(self, minimum: Percent) -> Bool {
@@ -61,6 +86,19 @@ pub fn Support.is_bridging(self) -> Bool { @contacts.size >= 2 }
 pub fn of_stack(stack: [Frozen<Layer>]) -> List<List<Support>> {
   claim result.size == stack.size
   claim every level, layer in stack { result[level].size == layer.cartons.size }
+
+  // The pallet supports all of the bottom layer. Higher up, only the layer just below counts.
+  claim every level, layer in stack {
+    every index, carton in layer.cartons {
+      result[level][index].area == area_of(carton.outline)
+        and result[level][index].supported
+          == if level == 0 {
+            area_of(carton.outline)
+          } else {
+            covered_under(carton.outline, stack[level - 1])
+          }
+    }
+  }
 
   List.filled_by(stack.size, level => {
     stack[level].cartons.map(carton => {
