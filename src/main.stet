@@ -4,9 +4,11 @@
 import cli
 import io
 import system
+import ./findings
 import ./plans
 import ./report
 
+const stack_fails: u8 = 1
 const bad_input: u8 = 2
 const lost_output: u8 = 3
 
@@ -29,9 +31,10 @@ fn main() -> u8 {
 
   text = input.utf8() else return report_error(bad_input, "the plan isn't UTF-8 text")
   plan = plans.parse(text) catch e { return report_error(bad_input, e.describe()) }
-  io.with_stdout(add => add(report.write(plan))) catch e {
+  found = findings.examine(plan)
+  io.with_stdout(add => add(report.write(found))) catch e {
     return report_error(lost_output, "the report is incomplete: {e}")
   }
 
-  0
+  if found.passes() { 0 } else { stack_fails }
 }

@@ -50,6 +50,6 @@ test "a damaged plan is checked or refused, with no panic or hang" (position: u1
   if new_byte is some(byte) { input[index] = byte } else { input.truncate(index) }
   _ = tasks.isolated(limits: tasks.Limits { cpu: :total(1s), memory: 1 << 28 }, () => {
     plan = plans.parse(input.utf8_lossy()) catch _ { return 0 }
-    report.write(plan).size
+    report.write(findings.examine(plan)).size
   })
 }

@@ -1,9 +1,28 @@
 // Words the report.
 import unicode
-import ./layers { CartonSize }
+import ./findings { Findings }
+import ./layers { Carton, CartonSize }
 import ./plans { Plan }
+import ./support { Support }
 
-fn indented(text: Str) -> Text { text.lines().map(line => "  {line}\n").join("") }
+fn section(heading: Str, lines: [Text]) -> Text {
+  "{heading}\n" + lines.map(line => "  {line}\n").join("")
+}
+
+fn aligned(rows: [List<Text>], alignments: [unicode.Align]) -> List<Text> {
+  unicode.format_table(rows, alignments).lines().map(line => "{line}")
+}
+
+fn cartons(count: Int) -> Text { count.with_noun("carton", "cartons") }
+
+fn carton_name(carton: Carton) -> Text { "{carton.size.name} at {carton.outline.corner().place()}" }
+
+// Rounds down, so that a carton that's under the minimum never seems to meet it.
+fn percent(support: Support) -> Int { support.supported * 100 / support.area }
+
+fn squares_supported(support: Support) -> Text {
+  "{support.supported} of {support.area} squares ({percent(support)}%)"
+}
 
 fn count_of_size(plan: Plan, size: CartonSize) -> Int {
   plan.stack.sum(level => level.layer.cartons.count(carton => carton.size == size))
@@ -15,17 +34,55 @@ fn cartons_section(plan: Plan) -> Text {
     [size.name, "{size.width} x {size.depth}", "{count_of_size(plan, size)}"]
   })
 
-  "Cartons: {total} in {plan.stack.size.with_noun("layer", "layers")}\n"
-    + indented(unicode.format_table(rows, [:left, :left, :right]))
+  heading = "Cartons: {total} in {plan.stack.size.with_noun("layer", "layers")}"
+  section(heading, aligned(rows, [:left, :left, :right]))
 }
 
-fn layers_section(plan: Plan) -> Text {
-  var rows: List<List<Text>> = [["Layer", "Pattern", "Cartons"]]
-  for index, level in plan.stack {
-    rows.push(["{index + 1}", level.label, "{level.layer.cartons.size}"])
+fn layers_section(found: Findings) -> Text {
+  var rows: List<List<Text>> = [["Layer", "Pattern", "Cartons", "Least support", "Bridging"]]
+  for index, level in found.plan.stack {
+    supports = found.supports[index]
+    least = supports.map(percent).min() else panic("a plan has no empty layer")
+    bridging = supports.count(support => support.is_bridging())
+    rows.push(["{index + 1}", level.label, "{supports.size}", "{least}%", "{bridging}"])
   }
 
-  "Layers, from the bottom up:\n" + indented(unicode.format_table(rows, [:right, :left, :right]))
+  section("Layers, from the bottom up:", aligned(rows, [:right, :left, :right, :right, :right]))
 }
 
-pub fn write(plan: Plan) -> Text { [cartons_section(plan), layers_section(plan)].join("\n") }
+fn support_section(found: Findings) -> Text {
+  minimum = found.plan.minimum_support
+  var lines = List<Text>()
+  for index, level in found.plan.stack {
+    for position, support in found.supports[index] {
+      if not support.is_poor(minimum) { continue }
+      name = carton_name(level.layer.cartons[position])
+      needed = support.needed(minimum)
+      lines.push("layer {index + 1}, {name}: {squares_supported(support)}, needs {needed}")
+    }
+  }
+
+  if lines.is_empty() {
+    return section("Support: every carton has at least {minimum}%", [])
+  }
+
+  section("Support: {cartons(lines.size)} with less than {minimum}%", lines)
+}
+
+fn result_section(found: Findings) -> Text {
+  if found.passes() { return section("Result: PASS", []) }
+  var faults = List<Text>()
+  if found.has_poor_support() { faults.push("poor support") }
+  section("Result: FAIL ({faults.join(", ")})", [])
+}
+
+pub fn write(found: Findings) -> Text {
+  sections = [
+    cartons_section(found.plan),
+    layers_section(found),
+    support_section(found),
+    result_section(found),
+  ]
+
+  sections.join("\n")
+}

@@ -1,0 +1,19 @@
+// Runs every check on a plan's stack, and decides whether it passes.
+import ./plans { Plan }
+import ./support { Support }
+
+pub data Findings {
+  plan: Plan,
+  supports: List<List<Support>>,  // for each carton of each layer
+}
+
+pub fn examine(take plan: Plan) -> Findings {
+  stack = plan.stack.map(level => level.layer)
+  Findings { plan, supports: support.of_stack(stack) }
+}
+
+pub fn Findings.has_poor_support(self) -> Bool {
+  @supports.any(layer => layer.any(carton => carton.is_poor(@plan.minimum_support)))
+}
+
+pub fn Findings.passes(self) -> Bool { not @has_poor_support() }

@@ -1,0 +1,45 @@
+import ./findings
+import ./plans
+
+const declarations = "minimum support 67%\ncarton small 2 x 2\ncarton long 3 x 2\n"
+
+// Examines a stack of drawings, which are given from the bottom up.
+fn examined(drawings: List<List<Text>>) -> Findings {
+  var text = "pallet {drawings[0][0].size} x {drawings[0].size}\n{declarations}", list = ""
+  for index, rows in drawings {
+    text.add("layer L{index + 1}\n{rows.join("\n")}\n\n")
+    list.add("L{index + 1}\n")
+  }
+
+  findings.examine(plans.parse("{text}stack\n{list}"))
+}
+
+test "cartons are counted by size and by layer" {
+  found = examined([["++++.", "++++."], [".+-+.", ".+-+."]])
+  expect cartons_section(found.plan) == """
+    Cartons: 3 in 2 layers
+      small  2 x 2  2
+      long   3 x 2  1
+
+    """
+  expect layers_section(found) == """
+    Layers, from the bottom up:
+      Layer  Pattern  Cartons  Least support  Bridging
+          1  L1             2           100%         0
+          2  L2             1           100%         1
+
+    """
+  expect support_section(found) == "Support: every carton has at least 67%\n"
+  expect result_section(found) == "Result: PASS\n"
+}
+
+test "a poorly supported carton is named, and its percentage is rounded down" {
+  found = examined([["++++.", "++++."], ["..+-+", "..+-+"], ["++...", "++..."]])
+  expect support_section(found) == """
+    Support: 2 cartons with less than 67%
+      layer 2, long at row 1, column 3: 4 of 6 squares (66%), needs 5
+      layer 3, small at row 1, column 1: 0 of 4 squares (0%), needs 3
+
+    """
+  expect result_section(found).starts_with("Result: FAIL (poor support")
+}
