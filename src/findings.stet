@@ -1,19 +1,22 @@
 // Runs every check on a plan's stack, and decides whether it passes.
 import ./plans { Plan }
 import ./support { Support }
+import ./towers { Tower }
 
 pub data Findings {
   plan: Plan,
   supports: List<List<Support>>,  // for each carton of each layer
+  towers: List<Tower>,
 }
 
 pub fn examine(take plan: Plan) -> Findings {
   stack = plan.stack.map(level => level.layer)
-  Findings { plan, supports: support.of_stack(stack) }
+  supports = support.of_stack(stack)
+  Findings { plan, supports, towers: towers.find(supports) }
 }
 
 pub fn Findings.has_poor_support(self) -> Bool {
   @supports.any(layer => layer.any(carton => carton.is_poor(@plan.minimum_support)))
 }
 
-pub fn Findings.passes(self) -> Bool { not @has_poor_support() }
+pub fn Findings.passes(self) -> Bool { not @has_poor_support() and @towers.is_empty() }

@@ -18,6 +18,25 @@ pub fn Rect.has(self, square: Square) -> Bool {
   @left <= square.x < @right and @top <= square.y < @bottom
 }
 
+// The smallest rectangle that holds both.
+pub fn Rect.span(self, other: Rect) -> Rect {
+  Rect {
+    left: min(@left, other.left),
+    top: min(@top, other.top),
+    right: max(@right, other.right),
+    bottom: max(@bottom, other.bottom),
+  }
+}
+
+// Words a run of rows, columns or layers, as in "row 2" or "rows 2-5".
+pub fn numbered(noun: Str, first: Int, last: Int) -> Text {
+  if first == last { "{noun} {first}" } else { "{noun}s {first}-{last}" }
+}
+
+pub fn Rect.place(self) -> Text {
+  "{numbered("row", @top + 1, @bottom)}, {numbered("column", @left + 1, @right)}"
+}
+
 // Lists the squares in reading order.
 pub fn Rect.squares(self) -> List<Square> {
   claim every square: Square { result.has(square) == @has(square) }

@@ -1,9 +1,11 @@
 // Words the report.
 import unicode
 import ./findings { Findings }
+import ./grid { Rect, numbered }
 import ./layers { Carton, CartonSize }
 import ./plans { Plan }
 import ./support { Support }
+import ./towers { Member, Tower }
 
 fn section(heading: Str, lines: [Text]) -> Text {
   "{heading}\n" + lines.map(line => "  {line}\n").join("")
@@ -69,10 +71,34 @@ fn support_section(found: Findings) -> Text {
   section("Support: {cartons(lines.size)} with less than {minimum}%", lines)
 }
 
+fn outline_of(member: Member, plan: Plan) -> Rect {
+  plan.stack[member.level].layer.cartons[member.carton].outline
+}
+
+fn tower_line(tower: Tower, plan: Plan) -> Text {
+  lowest = tower.members[0]
+  highest = tower.members[tower.members.size - 1]
+  var extent = outline_of(lowest, plan)
+  for member in tower.members { extent = extent.span(outline_of(member, plan)) }
+  levels = numbered("layer", lowest.level + 1, highest.level + 1)
+  "{extent.place()}: {cartons(tower.members.size)} in {levels}"
+}
+
+fn towers_section(found: Findings) -> Text {
+  if not found.towers.is_empty() {
+    lines = found.towers.map(tower => tower_line(tower, found.plan))
+    return section("Towers: {lines.size} that nothing ties together", lines)
+  }
+
+  level = towers.untied_above(found.supports) else return section("Towers: none", [])
+  section("Towers: none", ["note: no carton above layer {level} bridges, so the top isn't tied"])
+}
+
 fn result_section(found: Findings) -> Text {
   if found.passes() { return section("Result: PASS", []) }
   var faults = List<Text>()
   if found.has_poor_support() { faults.push("poor support") }
+  if not found.towers.is_empty() { faults.push("separate towers") }
   section("Result: FAIL ({faults.join(", ")})", [])
 }
 
@@ -81,6 +107,7 @@ pub fn write(found: Findings) -> Text {
     cartons_section(found.plan),
     layers_section(found),
     support_section(found),
+    towers_section(found),
     result_section(found),
   ]
 

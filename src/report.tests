@@ -43,3 +43,22 @@ test "a poorly supported carton is named, and its percentage is rounded down" {
     """
   expect result_section(found).starts_with("Result: FAIL (poor support")
 }
+
+test "each tower is placed, and fails the stack" {
+  found = examined([["++++++", "++++++"], [".++...", ".++..."]])
+  expect towers_section(found) == """
+    Towers: 2 that nothing ties together
+      rows 1-2, columns 1-4: 3 cartons in layers 1-2
+      rows 1-2, columns 5-6: 1 carton in layer 1
+
+    """
+  expect result_section(found).starts_with("Result: FAIL (separate towers")
+}
+
+test "columns on an interlocked base get a note, and still pass" {
+  three: List<Text> = ["++++++.", "++++++."]
+  found = examined([["+-++-+.", "+-++-+."], three, three])
+  expect towers_section(found)
+    == "Towers: none\n  note: no carton above layer 2 bridges, so the top isn't tied\n"
+  expect result_section(found) == "Result: PASS\n"
+}
