@@ -9,6 +9,10 @@ pub fn Square.place(self) -> Text { "row {@y + 1}, column {@x + 1}" }
 // A rectangle of squares. `right` and `bottom` are just outside it.
 pub data Rect { left: Int, top: Int, right: Int, bottom: Int } where left < right and top < bottom
 
+pub fn Rect.of_square(square: Square) -> Rect {
+  Rect { left: square.x, top: square.y, right: square.x + 1, bottom: square.y + 1 }
+}
+
 pub fn Rect.width(self) -> Int { @right - @left }
 pub fn Rect.depth(self) -> Int { @bottom - @top }
 pub fn Rect.area(self) -> Int { @width() * @depth() }
@@ -18,14 +22,21 @@ pub fn Rect.has(self, square: Square) -> Bool {
   @left <= square.x < @right and @top <= square.y < @bottom
 }
 
-// The smallest rectangle that holds both.
-pub fn Rect.span(self, other: Rect) -> Rect {
-  Rect {
-    left: min(@left, other.left),
-    top: min(@top, other.top),
-    right: max(@right, other.right),
-    bottom: max(@bottom, other.bottom),
+// The smallest rectangle that holds them all.
+pub fn Rect.around(rects: [Rect]) -> Rect {
+  require not rects.is_empty()
+
+  var span = rects[0]
+  for rect in rects {
+    span = Rect {
+      left: min(span.left, rect.left),
+      top: min(span.top, rect.top),
+      right: max(span.right, rect.right),
+      bottom: max(span.bottom, rect.bottom),
+    }
   }
+
+  span
 }
 
 // Words a run of rows, columns or layers, as in "row 2" or "rows 2-5".
@@ -64,3 +75,12 @@ pub type Length = Int where it >= 1
 pub data Pallet { width: Length, depth: Length }
 
 pub fn Pallet.deck(self) -> Rect { Rect { left: 0, top: 0, right: @width, bottom: @depth } }
+
+// Draws the pallet with one character for each square, and returns the rows.
+pub fn Pallet.draw(self, mark: fn(Square) -> Char) -> List<Text> {
+  List.filled_by(@depth, y => {
+    var row = ""
+    for x in 0..@width { row.push_char(mark(Square { x, y })) }
+    row
+  })
+}

@@ -1,7 +1,8 @@
 // Words the report.
 import unicode
+import ./air { Air, Channel }
 import ./findings { Findings }
-import ./grid { Rect, numbered }
+import ./grid { Rect, Square, numbered }
 import ./layers { Carton, CartonSize }
 import ./plans { Plan }
 import ./support { Support }
@@ -16,6 +17,8 @@ fn aligned(rows: [List<Text>], alignments: [unicode.Align]) -> List<Text> {
 }
 
 fn cartons(count: Int) -> Text { count.with_noun("carton", "cartons") }
+
+fn squares(count: Int) -> Text { count.with_noun("square", "squares") }
 
 fn carton_name(carton: Carton) -> Text { "{carton.size.name} at {carton.outline.corner().place()}" }
 
@@ -78,8 +81,7 @@ fn outline_of(member: Member, plan: Plan) -> Rect {
 fn tower_line(tower: Tower, plan: Plan) -> Text {
   lowest = tower.members[0]
   highest = tower.members[tower.members.size - 1]
-  var extent = outline_of(lowest, plan)
-  for member in tower.members { extent = extent.span(outline_of(member, plan)) }
+  extent = Rect.around(tower.members.map(member => outline_of(member, plan)))
   levels = numbered("layer", lowest.level + 1, highest.level + 1)
   "{extent.place()}: {cartons(tower.members.size)} in {levels}"
 }
@@ -94,11 +96,52 @@ fn towers_section(found: Findings) -> Text {
   section("Towers: none", ["note: no carton above layer {level} bridges, so the top isn't tied"])
 }
 
+fn channel_line(channel: Channel, plan: Plan) -> Text {
+  extent = Rect.around(channel.squares.map(Rect.of_square))
+  has_vent = channel.squares.any(square => {
+    plan.stack.any(level => level.layer.carton_at(square) is not none)
+  })
+
+  route = if has_vent { "through vent holes" } else { "over bare pallet" }
+  "{extent.place()}: {squares(channel.squares.size)} {route}"
+}
+
+// The bottom layer is left out, since no channel starts under the solid part of a carton.
+fn blocking_lines(air: Air) -> List<Text> {
+  var counts = Map<Size, Int>()
+  for _, level in air.blockers {
+    if level > 0 { counts.increment(level) }
+  }
+
+  counts.keys()
+    .sorted()
+    .map(level => "layer {level + 1} blocks {squares(counts[level])} open below it")
+}
+
+table air_mark(blocker: Size?) -> Char {
+  none    => 'o'
+  some(0) => '#'
+  some(_) => 'x'
+}
+
+fn air_section(found: Findings) -> Text {
+  air = found.air
+  count = if air.channels.is_empty() { "none" } else { "{air.channels.size}" }
+  lines = air.channels.map(channel => channel_line(channel, found.plan)) + blocking_lines(air)
+  section("Air channels: {count} open from bottom to top", lines)
+}
+
+fn air_map_section(found: Findings) -> Text {
+  rows = found.plan.pallet.draw(square => air_mark(found.air.blockers.get(square)))
+  section("Air from above (o open, x blocked higher up, # blocked by the bottom layer):", rows)
+}
+
 fn result_section(found: Findings) -> Text {
   if found.passes() { return section("Result: PASS", []) }
   var faults = List<Text>()
   if found.has_poor_support() { faults.push("poor support") }
   if not found.towers.is_empty() { faults.push("separate towers") }
+  if found.air.channels.is_empty() { faults.push("no open air channel") }
   section("Result: FAIL ({faults.join(", ")})", [])
 }
 
@@ -108,6 +151,8 @@ pub fn write(found: Findings) -> Text {
     layers_section(found),
     support_section(found),
     towers_section(found),
+    air_section(found),
+    air_map_section(found),
     result_section(found),
   ]
 

@@ -41,7 +41,8 @@ test "a poorly supported carton is named, and its percentage is rounded down" {
       layer 3, small at row 1, column 1: 0 of 4 squares (0%), needs 3
 
     """
-  expect result_section(found).starts_with("Result: FAIL (poor support")
+  expect result_section(found)
+    == "Result: FAIL (poor support, separate towers, no open air channel)\n"
 }
 
 test "each tower is placed, and fails the stack" {
@@ -52,7 +53,7 @@ test "each tower is placed, and fails the stack" {
       rows 1-2, columns 5-6: 1 carton in layer 1
 
     """
-  expect result_section(found).starts_with("Result: FAIL (separate towers")
+  expect result_section(found) == "Result: FAIL (separate towers, no open air channel)\n"
 }
 
 test "columns on an interlocked base get a note, and still pass" {
@@ -61,4 +62,22 @@ test "columns on an interlocked base get a note, and still pass" {
   expect towers_section(found)
     == "Towers: none\n  note: no carton above layer 2 bridges, so the top isn't tied\n"
   expect result_section(found) == "Result: PASS\n"
+}
+
+test "open channels are listed, and so are the layers that block the others" {
+  found = examined([["+o+.", "+o+."], ["+o+.", "+-+."]])
+  expect air_section(found) == """
+    Air channels: 2 open from bottom to top
+      row 1, column 2: 1 square through vent holes
+      rows 1-2, column 4: 2 squares over bare pallet
+      layer 2 blocks 1 square open below it
+
+    """
+  expect air_map_section(found).ends_with(":\n  #o#o\n  #x#o\n")
+}
+
+test "a stack with no open channel fails" {
+  found = examined([["+o+", "+-+"], ["+-+", "+o+"]])
+  expect air_section(found).starts_with("Air channels: none open from bottom to top\n")
+  expect result_section(found) == "Result: FAIL (no open air channel)\n"
 }

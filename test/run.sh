@@ -19,6 +19,9 @@ expect_text() {
   grep -qF -- "$2" "$1" || { echo "expected '$2' in $1, but got: $(cat "$1")"; exit 1; }
 }
 
+expect_exit 0 "$PROGRAM" "$examples/interlocked.plan"
+expect_text out 'Result: PASS'
+
 expect_exit 1 "$PROGRAM" "$examples/columns.plan"
 expect_text out 'Cartons: 30 in 3 layers'
 expect_text out 'Result: FAIL (separate towers)'
