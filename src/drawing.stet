@@ -128,3 +128,12 @@ pub fn read(rows: [Text], pallet: Pallet, sizes: [CartonSize]) -> Layer {
 
   layer
 }
+
+fn mark_at(layer: Layer, square: Square) -> u8 {
+  carton = layer.cartons[layer.carton_at(square) else return bare]
+  if carton.vents.has(square) { vent } else { plain_mark(carton.outline, square) }
+}
+
+pub fn draw(layer: Layer) -> List<Text> {
+  layer.pallet.draw(square => Char(mark_at(layer, square)))
+}

@@ -78,3 +78,33 @@ test "a row has to be as wide as the pallet, with only known marks" {
   expect refusal(["++.", "+┘."])
     == "row 2, column 2: a drawing can only have the marks + - | o . and spaces"
 }
+
+table Mark | text: Str {
+  bare     | "."
+  corner   | "+"
+  across   | "-"
+  down     | "|"
+  inside   | " "
+  vent     | "o"
+}
+
+// If the cartons draw the same picture again, then no mark was ignored or misread.
+test "a drawing with any two marks changed is refused, or read in full" {
+  good = "+--+++\n|o |++\n+--+..\n+-o+++\n+--+++"
+  places = List.filled_by(good.size, at => at).filter(at => good[at] != '\n')
+  var accepted = 0
+  for first in places {
+    for second in places.filter(at => at > first) {
+      for a in Mark.all {
+        for b in Mark.all {
+          text = "{good[..first]}{a.text}{good[first + 1..second]}{b.text}{good[second + 1..]}"
+          layer = read_rows(text.lines().map(row => "{row}")) catch _ { continue }
+          expect draw(layer).join("\n") == text
+          accepted += 1
+        }
+      }
+    }
+  }
+
+  expect accepted >= places.size * (places.size - 1) / 2  // Each pair can be left as it was.
+}

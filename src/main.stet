@@ -1,4 +1,4 @@
-// palletcheck [PLAN]
+// palletcheck [--detail] [PLAN]
 //
 // Reads a plan from the named file or from standard input, and prints a report on its stack.
 import cli
@@ -15,9 +15,10 @@ const lost_output: u8 = 3
 // Checks the support, interlocking and air channels of a pallet's stack.
 data Options {
   plan: cli.File?,  // the drawings and the stacking list (default: standard input)
+  detail: Bool,     // also draw each layer as it's stacked, and list what each carton rests on
 }
 
-Options is cli.Cli { plan as "PLAN" }
+Options is cli.Cli { plan as "PLAN", detail as "-d --detail" }
 
 fn report_error(exit_code: u8, message: Str) -> u8 {
   io.report(exit_code, "palletcheck: {system.unquoted_line(message)}")
@@ -32,7 +33,7 @@ fn main() -> u8 {
   text = input.utf8() else return report_error(bad_input, "the plan isn't UTF-8 text")
   plan = plans.parse(text) catch e { return report_error(bad_input, e.describe()) }
   found = findings.examine(plan)
-  io.with_stdout(add => add(report.write(found))) catch e {
+  io.with_stdout(add => add(report.write(found, options.detail))) catch e {
     return report_error(lost_output, "the report is incomplete: {e}")
   }
 

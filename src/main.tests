@@ -19,6 +19,13 @@ test "a plan is read from a file or from standard input" with scenarios {
   })
 }
 
+test "only --detail lists what rests on what" with scenarios {
+  with_tool(() => {
+    expect not run_command("columns.plan").stdout.contains("rests on")
+    expect run_command("--detail columns.plan").stdout.count("rests on") == 30
+  })
+}
+
 test "input that can't be used exits with 2, and prints no report" with scenarios {
   with_tool(() => {
     expect run_command("x")
@@ -50,6 +57,6 @@ test "a damaged plan is checked or refused, with no panic or hang" (position: u1
   if new_byte is some(byte) { input[index] = byte } else { input.truncate(index) }
   _ = tasks.isolated(limits: tasks.Limits { cpu: :total(1s), memory: 1 << 28 }, () => {
     plan = plans.parse(input.utf8_lossy()) catch _ { return 0 }
-    report.write(findings.examine(plan)).size
+    report.write(findings.examine(plan), with_detail: true).size
   })
 }

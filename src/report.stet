@@ -1,6 +1,7 @@
 // Words the report.
 import unicode
 import ./air { Air, Channel }
+import ./drawing
 import ./findings { Findings }
 import ./grid { Rect, Square, numbered }
 import ./layers { Carton, CartonSize }
@@ -145,16 +146,41 @@ fn result_section(found: Findings) -> Text {
   section("Result: FAIL ({faults.join(", ")})", [])
 }
 
-pub fn write(found: Findings) -> Text {
-  sections = [
+// Draws a layer as it's stacked, and says what each of its cartons rests on.
+fn detail_section(found: Findings, index: Size) -> Text {
+  level = found.plan.stack[index]
+  var lines = drawing.draw(level.layer)
+  for position, support in found.supports[index] {
+    name = carton_name(level.layer.cartons[position])
+    if index == 0 {
+      lines.push("{name} rests on the pallet")
+      continue
+    }
+
+    lines.push("{name} rests on {squares_supported(support)}")
+    for contact in support.contacts {
+      below = found.plan.stack[index - 1].layer.cartons[contact.carton]
+      lines.push("  {contact.squares} on {carton_name(below)}")
+    }
+  }
+
+  section("Layer {index + 1}, {level.label}:", lines)
+}
+
+pub fn write(found: Findings, with_detail: Bool) -> Text {
+  var sections: List<Text> = [
     cartons_section(found.plan),
     layers_section(found),
     support_section(found),
     towers_section(found),
     air_section(found),
     air_map_section(found),
-    result_section(found),
   ]
 
+  if with_detail {
+    for index in 0..found.plan.stack.size { sections.push(detail_section(found, index)) }
+  }
+
+  sections.push(result_section(found))
   sections.join("\n")
 }

@@ -81,3 +81,18 @@ test "a stack with no open channel fails" {
   expect air_section(found).starts_with("Air channels: none open from bottom to top\n")
   expect result_section(found) == "Result: FAIL (no open air channel)\n"
 }
+
+test "the detail draws a layer, and says what each carton rests on" {
+  found = examined([["++++...", "++++..."], [".+o+.++", ".+-+.++"]])
+  expect detail_section(found, 0).ends_with("  small at row 1, column 3 rests on the pallet\n")
+  expect detail_section(found, 1) == """
+    Layer 2, L2:
+      .+o+.++
+      .+-+.++
+      long at row 1, column 2 rests on 6 of 6 squares (100%)
+        2 on small at row 1, column 1
+        4 on small at row 1, column 3
+      small at row 1, column 6 rests on 0 of 4 squares (0%)
+
+    """
+}
