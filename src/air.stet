@@ -54,6 +54,7 @@ fn label_neighbors(squares: [Square]) -> Map<Square, Size> {
 }
 
 fn into_channels(open: [Square]) -> List<Channel> {
+  claim every channel in result { channel.squares.size > 0 }
   claim every channel in result {
     every square in channel.squares { open.has(square) }
   }
@@ -72,6 +73,8 @@ pub fn follow(stack: [Frozen<Layer>], pallet: Pallet) -> Air {
   claim every channel in result.channels {
     every square in channel.squares { pallet.deck().has(square) and is_open(stack, square) }
   }
+
+  claim every channel in result.channels { channel.squares.size > 0 }
 
   // No open square is missed.
   claim every square: Square {

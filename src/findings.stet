@@ -1,7 +1,8 @@
 // Runs every check on a plan's stack, and decides whether it passes.
-import ./air { Air }
+import ./air { Air, leaves_clear }
+import ./grid { Square }
 import ./plans { Plan }
-import ./support { Support }
+import ./support { Support, area_of, covered_under }
 import ./towers { Tower }
 
 pub data Findings {
@@ -11,7 +12,24 @@ pub data Findings {
   air: Air,
 }
 
-pub fn examine(take plan: Plan) -> Findings {
+pub fn examine(plan: Plan) -> Findings {
+  // A stack never passes with a carton that's under the minimum, or with no way through for air.
+  claim if result.passes() {
+    every level in 1..plan.stack.size {
+      every carton in plan.stack[level].layer.cartons {
+        covered_under(carton.outline, plan.stack[level - 1].layer) * 100
+          >= plan.minimum_support * area_of(carton.outline)
+      }
+    }
+  }
+
+  claim if result.passes() {
+    any square: Square {
+      plan.pallet.deck().has(square)
+        and every level in plan.stack { leaves_clear(level.layer, square) }
+    }
+  }
+
   stack = plan.stack.map(level => level.layer)
   supports = support.of_stack(stack)
   Findings { plan, supports, towers: towers.find(supports), air: air.follow(stack, plan.pallet) }
