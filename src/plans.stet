@@ -4,6 +4,7 @@ import ./grid { Length, Pallet }
 import ./layers { CartonSize, Layer, Side, find_size }
 import ./moves { Move }
 import ./support { Percent }
+import ./towers { max_cartons }
 
 // One layer of the stack. Those that repeat share their Layer.
 pub data Level { label: Text, layer: Frozen<Layer> }
@@ -182,11 +183,13 @@ fn parse_repeat(line: Line) -> (Int, Str) {
 }
 
 fn parse_stack(lines: [Line], drawn: Map<Text, Frozen<Layer>>) -> List<Level> {
-  var stack = List<Level>()
+  var stack = List<Level>(), cartons: i128 = 0
   for line in lines {
     if line.text.is_empty() { continue }
     (count, entries) = parse_repeat(line)
     levels = entries.split(',').map(entry => parse_level(line, entry, drawn))
+    cartons += i128(count) * levels.sum(level => level.layer.cartons.size)
+    if cartons > max_cartons { fail line.error("the stack has too many cartons to check") }
     for _ in 0..count { stack.extend(levels) }
   }
 

@@ -97,3 +97,8 @@ test "a mistake in the stacking list is refused" {
   expect refusal("  A", "A turned 45").starts_with("line 10: `turned 45` isn't one of: turned 90, ")
   expect refusal("  A", "A mirrored").starts_with("line 10: `mirrored` isn't one of")
 }
+
+test "a repeat with more cartons than can be numbered is refused before it's stacked" {
+  expect refusal("  A", each("repeat 4294967297: A", "repeat 9223372036854775807: A, A"))
+    == "line 10: the stack has too many cartons to check"
+}
