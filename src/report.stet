@@ -17,9 +17,10 @@ fn aligned(rows: [List<Text>], alignments: [unicode.Align]) -> List<Text> {
   unicode.format_table(rows, alignments).lines().map(line => "{line}")
 }
 
-fn cartons(count: Int) -> Text { count.with_noun("carton", "cartons") }
-
-fn squares(count: Int) -> Text { count.with_noun("square", "squares") }
+// Unlike `with_noun`, this has no thousands separators, so that it matches the other numbers.
+fn counted(count: Int, noun: Str) -> Text {
+  if count == 1 { "1 {noun}" } else { "{count} {noun}s" }
+}
 
 fn carton_name(carton: Carton) -> Text { "{carton.size.name} at {carton.outline.corner().place()}" }
 
@@ -40,7 +41,7 @@ fn cartons_section(plan: Plan) -> Text {
     [size.name, "{size.width} x {size.depth}", "{count_of_size(plan, size)}"]
   })
 
-  heading = "Cartons: {total} in {plan.stack.size.with_noun("layer", "layers")}"
+  heading = "Cartons: {total} in {counted(plan.stack.size, "layer")}"
   section(heading, aligned(rows, [:left, :left, :right]))
 }
 
@@ -72,7 +73,7 @@ fn support_section(found: Findings) -> Text {
     return section("Support: every carton has at least {minimum}%", [])
   }
 
-  section("Support: {cartons(lines.size)} with less than {minimum}%", lines)
+  section("Support: {counted(lines.size, "carton")} with less than {minimum}%", lines)
 }
 
 fn outline_of(member: Member, plan: Plan) -> Rect {
@@ -84,7 +85,7 @@ fn tower_line(tower: Tower, plan: Plan) -> Text {
   highest = tower.members[tower.members.size - 1]
   extent = Rect.around(tower.members.map(member => outline_of(member, plan)))
   levels = numbered("layer", lowest.level + 1, highest.level + 1)
-  "{extent.place()}: {cartons(tower.members.size)} in {levels}"
+  "{extent.place()}: {counted(tower.members.size, "carton")} in {levels}"
 }
 
 fn towers_section(found: Findings) -> Text {
@@ -104,7 +105,7 @@ fn channel_line(channel: Channel, plan: Plan) -> Text {
   })
 
   route = if has_vent { "through vent holes" } else { "over bare pallet" }
-  "{extent.place()}: {squares(channel.squares.size)} {route}"
+  "{extent.place()}: {counted(channel.squares.size, "square")} {route}"
 }
 
 // The bottom layer is left out, since no channel starts under the solid part of a carton.
@@ -116,7 +117,7 @@ fn blocking_lines(air: Air) -> List<Text> {
 
   counts.keys()
     .sorted()
-    .map(level => "layer {level + 1} blocks {squares(counts[level])} open below it")
+    .map(level => "layer {level + 1} blocks {counted(counts[level], "square")} open below it")
 }
 
 table air_mark(blocker: Size?) -> Char {

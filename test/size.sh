@@ -1,0 +1,28 @@
+#!/bin/sh
+# Runs the built program on plans far larger than a packhouse's: a 1 mm grid, and a very tall stack.
+set -eu
+
+# Prints a plan in which cartons fill all but the last row and column, so a half turn shifts them.
+# The arguments are the cartons across and down, their width and depth, and the pairs of layers.
+plan() {
+  awk -v across="$1" -v down="$2" -v width="$3" -v depth="$4" -v pairs="$5" '
+    function times(text, n,   out) { while (n-- > 0) out = out text; return out }
+    BEGIN {
+      print "pallet", across * width + 1, "x", down * depth + 1
+      print "minimum support 50%\ncarton C", width, "x", depth, "\nlayer A"
+      end = times("+" times("-", width - 2) "+", across) ".\n"
+      middle = times("|" times("o", width - 2) "|", across) ".\n"
+      print times(end times(middle, depth - 2) end, down) times(".", across * width + 1)
+      print "\nstack\nrepeat " pairs ": A, A turned 180"
+    }'
+}
+
+plan 3 4 400 250 10 | "$PROGRAM" > out
+grep -qx 'Cartons: 240 in 20 layers' out
+grep -qx 'Air channels: 14 open from bottom to top' out  # one for each carton, and two bare corners
+grep -qx 'Result: PASS' out
+
+plan 3 2 4 5 50000 | "$PROGRAM" --detail > out
+grep -qx 'Cartons: 600000 in 100000 layers' out
+[ "$(grep -c 'rests on' out)" = 600000 ]
+grep -qx 'Result: PASS' out
