@@ -23,3 +23,17 @@ SPEC.md leaves these open. Each says what the program does today.
    joins them.
 6. An air channel is called open only if every layer leaves it clear, and no open one is missed.
 7. A stack never passes with a poorly supported carton, separate towers or no open air channel.
+
+## Other rules
+- The pallet fully supports the bottom layer.
+- A stack of one layer has no towers. In a taller one, a bottom carton with nothing on it is a tower of
+  its own, and fails the stack.
+- The minimum is a whole percentage from 1 to 100. Percentages in the report are rounded down.
+- A carton is at least 2 x 2 squares. Two sizes can't have the same sides, since a drawing couldn't tell
+  them apart.
+- Every drawing is checked, even if it isn't stacked, and needs at least one carton.
+- A name is one word, with no comma, colon or control character. Capitals matter, and `#` starts a
+  comment anywhere.
+- Only the first mistake that's found in a plan is reported.
+- Open squares are one channel if they share a side. It's "through vent holes" if any part of it is.
+- A stack of more than 2^32 cartons is refused. Below that, only memory limits a plan.
