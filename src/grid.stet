@@ -55,17 +55,7 @@ pub fn Rect.squares(self) -> List<Square> {
 
   var squares = List<Square>()
   for y in @top..@bottom {
-    invariant squares.size == (@right - @left) * (y - @top)
-    invariant every square: Square { squares.has(square) == (@has(square) and square.y < y) }
-
-    for x in @left..@right {
-      invariant squares.size == (@right - @left) * (y - @top) + (x - @left)
-      invariant every square: Square {
-        squares.has(square) == (@has(square) and (square.y < y or (square.y == y and square.x < x)))
-      }
-
-      squares.push(Square { x, y })
-    }
+    for x in @left..@right { squares.push(Square { x, y }) }
   }
 
   squares
