@@ -108,7 +108,11 @@ pub fn read(rows: [Text], pallet: Pallet, sizes: [CartonSize]) -> Layer {
   claim if succeeds {
     every carton in result.cartons {
       sizes.has(carton.size)
-        and has_sides(carton.size, carton.outline.width(), carton.outline.depth())
+        and has_sides(
+          carton.size,
+          carton.outline.right - carton.outline.left,
+          carton.outline.bottom - carton.outline.top,
+        )
     }
   }
 
