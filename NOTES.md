@@ -11,6 +11,8 @@ SPEC.md leaves these open. Each says what the program does today.
   the carton that rests and for the one below.
 - **Can cartons overhang the pallet?** No: a drawing is exactly the pallet's size. So a layer can take
   a quarter turn only on a square pallet.
+- **How large can a stack be?** One of more than 1,000,000 cartons is refused, since it can only be a
+  mistyped repeat, and checking it could use up the machine's memory. Only memory limits a drawing.
 
 ## Rules that must always hold
 1. Every outline that I draw is counted as one carton of a size that I declared, or my plan is refused.
@@ -36,4 +38,3 @@ SPEC.md leaves these open. Each says what the program does today.
   comment anywhere.
 - Only the first mistake that's found in a plan is reported.
 - Open squares are one channel if they share a side. It's "through vent holes" if any part of it is.
-- A stack of more than 2^32 cartons is refused. Below that, only memory limits a plan.

@@ -10,7 +10,10 @@ supported cartons, towers that nothing ties together, and the air channels that 
 
 It exits with 0 if the stack passes, and with 1 if it has a poorly supported carton, separate towers or
 no open air channel. It exits with 2 if the plan can't be read or has a mistake, which it places by line
-(and in a drawing by column), and with 3 if the report can't be written.
+(and in a drawing by column), and with 3 if the report can't be written. A stack of more than a million
+cartons counts as a mistake. Any other code means that there's no verdict: 102 if memory runs out, which
+takes huge drawings or `--detail` on very many layers, 141 if the report's reader goes away (as with
+`| head`), and 101 for a bug in the program.
 
 ## Writing a plan
 

@@ -4,7 +4,9 @@ import ./grid { Length, Pallet }
 import ./layers { CartonSize, Layer, Side, find_size }
 import ./moves { Move }
 import ./support { Percent }
-import ./towers { max_cartons }
+
+// No real pallet comes near this. It stops a mistyped repeat from using up the machine's memory.
+const max_cartons = 1_000_000
 
 // One layer of the stack. Those that repeat share their Layer.
 pub data Level { label: Text, layer: Frozen<Layer> }
@@ -189,7 +191,10 @@ fn parse_stack(lines: [Line], drawn: Map<Text, Frozen<Layer>>) -> List<Level> {
     (count, entries) = parse_repeat(line)
     levels = entries.split(',').map(entry => parse_level(line, entry, drawn))
     cartons += i128(count) * levels.sum(level => level.layer.cartons.size)
-    if cartons > max_cartons { fail line.error("the stack has too many cartons to check") }
+    if cartons > max_cartons {
+      fail line.error("the stack has more than {max_cartons} cartons, which is too many to check")
+    }
+
     for _ in 0..count { stack.extend(levels) }
   }
 

@@ -98,7 +98,19 @@ test "a mistake in the stacking list is refused" {
   expect refusal("  A", "A mirrored").starts_with("line 10: `mirrored` isn't one of")
 }
 
-test "a repeat with more cartons than can be numbered is refused before it's stacked" {
-  expect refusal("  A", each("repeat 4294967297: A", "repeat 9223372036854775807: A, A"))
-    == "line 10: the stack has too many cartons to check"
+test "a stack of more than a million cartons is refused before it's stacked" {
+  list = each(
+    "repeat 1000001: A",
+    "repeat 500001: A, A",
+    "repeat 40000000: A",
+    "repeat 4294967297: A",
+    "repeat 9223372036854775807: A, A",
+  )
+  expect refusal("  A", list)
+    == "line 10: the stack has more than 1000000 cartons, which is too many to check"
+}
+
+test "the limit is on the whole list, and exactly a million cartons are allowed" {
+  expect stack_of("A\nrepeat 999999: A").size == 1_000_000
+  expect refusal("  A", "A\nrepeat 1000000: A").starts_with("line 11: the stack has more than")
 }

@@ -2,8 +2,6 @@
 import graph { UnionFind }
 import ./support { Support }
 
-pub const max_cartons = 1 << 32  // A UnionFind can't number more.
-
 // A carton, by its layer's position in the stack and its own in that layer.
 pub data Member { level: Size, carton: Size }
 

@@ -1,5 +1,5 @@
 #!/bin/sh
-# Runs the built program on plans far larger than a packhouse's: a 1 mm grid, and a very tall stack.
+# Runs the built program on plans far larger than a packhouse's: a 1 mm grid, and very tall stacks.
 set -eu
 
 # Prints a plan in which cartons fill all but the last row and column, so a half turn shifts them.
@@ -26,3 +26,13 @@ plan 3 2 4 5 50000 | "$PROGRAM" --detail > out
 grep -qx 'Cartons: 600000 in 100000 layers' out
 [ "$(grep -c 'rests on' out)" = 600000 ]
 grep -qx 'Result: PASS' out
+
+# The tallest stack that's allowed, and a mistyped repeat of a layer with several cartons.
+plan 1 1 4 4 500000 | "$PROGRAM" > out
+grep -qx 'Cartons: 1000000 in 1000000 layers' out
+
+code=0
+plan 3 2 4 5 40000000 | "$PROGRAM" > out 2> err || code=$?
+[ "$code" = 2 ]
+[ ! -s out ]
+grep -q 'line 18: the stack has more than 1000000 cartons' err
