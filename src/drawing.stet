@@ -98,7 +98,7 @@ fn read_carton(rows: [Text], start: Square, sizes: [CartonSize]) -> Carton {
     fail DrawingError { square: start, message }
   }
 
-  Carton { size, outline, vents }
+  Carton(size, outline, vents)
 }
 
 pub fn read(rows: [Text], pallet: Pallet, sizes: [CartonSize]) -> Layer {

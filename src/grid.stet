@@ -66,6 +66,14 @@ pub data Pallet { width: Length, depth: Length }
 
 pub fn Pallet.deck(self) -> Rect { Rect { left: 0, top: 0, right: @width, bottom: @depth } }
 
+pub spec fn Pallet.holds(self, rect: Rect) -> Bool {
+  0 <= rect.left and rect.right <= @width and 0 <= rect.top and rect.bottom <= @depth
+}
+
+pub spec fn Rect.overlaps(self, other: Rect) -> Bool {
+  @left < other.right and other.left < @right and @top < other.bottom and other.top < @bottom
+}
+
 // Draws the pallet with one character for each square, and returns the rows.
 pub fn Pallet.draw(self, mark: fn(Square) -> Char) -> List<Text> {
   List.filled_by(@depth, y => {
