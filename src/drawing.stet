@@ -18,6 +18,38 @@ const vent: u8 = 'o'
 
 pub data DrawingError { square: Square, message: Text }
 
+// What a carton looks like on one of its squares. The marks are spelled out here, so that a slip
+// in the constants above can't change the claims too.
+pub spec fn is_mark_of(mark: u8, carton: Carton, square: Square) -> Bool {
+  is_on_side = square.x == carton.outline.left or square.x + 1 == carton.outline.right
+  is_on_end = square.y == carton.outline.top or square.y + 1 == carton.outline.bottom
+  if is_on_side and is_on_end { return mark == '+' and not carton.vents.has(square) }
+  if carton.vents.has(square) { return mark == 'o' }
+  mark == if is_on_side { '|' } else if is_on_end { '-' } else { ' ' }
+}
+
+pub spec fn is_drawn_in(rows: [Text], carton: Carton) -> Bool {
+  every square: Square {
+    if carton.outline.has(square) {
+      0 <= square.y < rows.size
+        and 0 <= square.x < rows[square.y].size
+        and is_mark_of(rows[square.y][square.x], carton, square)
+    }
+  }
+}
+
+// The rows are a picture of just this layer: each carton is drawn, and nothing else is.
+pub spec fn is_picture_of(rows: [Text], layer: Layer) -> Bool {
+  rows.size == layer.pallet.depth
+    and every row in rows { row.size == layer.pallet.width }
+    and every carton in layer.cartons { is_drawn_in(rows, carton) }
+    and every square: Square {
+      if layer.pallet.deck().has(square) and rows[square.y][square.x] != '.' {
+        any carton in layer.cartons { carton.outline.has(square) }
+      }
+    }
+}
+
 // The mark that belongs on a square of an outline, if there's no vent hole there.
 fn plain_mark(outline: Rect, square: Square) -> u8 {
   is_on_side = square.x == outline.left or square.x == outline.right - 1
@@ -31,6 +63,10 @@ fn plain_mark(outline: Rect, square: Square) -> u8 {
 }
 
 fn check_rows(rows: [Text], pallet: Pallet) {
+  claim if succeeds {
+    every row in rows { row.size == pallet.width }
+  }
+
   for y, row in rows {
     for x, mark in row.bytes {
       if not [bare, corner, across, down, inside, vent].has(mark) {
@@ -66,10 +102,34 @@ fn trace_outline(rows: [Text], start: Square) -> Rect {
   Rect { left: start.x, top: start.y, right: x + 1, bottom: y + 1 }
 }
 
+spec fn is_read(rows: [Text], outline: Rect, vents: Set<Square>, square: Square) -> Bool {
+  0 <= square.y < rows.size
+    and 0 <= square.x < rows[square.y].size
+    and if vents.has(square) {
+      rows[square.y][square.x] == vent and plain_mark(outline, square) != corner
+    } else {
+      rows[square.y][square.x] == plain_mark(outline, square)
+    }
+}
+
 // Checks every mark on and inside the outline. A hole can be anywhere but on a corner.
 fn read_vents(rows: [Text], outline: Rect) -> Set<Square> {
+  claim if succeeds {
+    every square in result { outline.has(square) }
+  }
+
+  claim if succeeds {
+    every square: Square {
+      if outline.has(square) { is_read(rows, outline, result, square) }
+    }
+  }
+
   var vents = Set<Square>()
-  for square in outline.squares() {
+  squares = outline.squares()
+  for at, square in squares {
+    invariant every found in vents { outline.has(found) and is_read(rows, outline, vents, found) }
+    invariant every done in squares[..at] { is_read(rows, outline, vents, done) }
+
     mark = rows[square.y][square.x]
     expected = plain_mark(outline, square)
     if mark == vent and expected != corner {
@@ -84,6 +144,10 @@ fn read_vents(rows: [Text], outline: Rect) -> Set<Square> {
 }
 
 fn read_carton(rows: [Text], start: Square, sizes: [CartonSize]) -> Carton {
+  claim if succeeds {
+    sizes.has(result.size) and result.outline.has(start) and is_drawn_in(rows, result)
+  }
+
   mark = rows[start.y][start.x]
   if mark != corner {
     message = "'{Char(mark)}' is outside every carton. Give each carton four sides of its own, "
@@ -116,11 +180,21 @@ pub fn read(rows: [Text], pallet: Pallet, sizes: [CartonSize]) -> Layer {
     }
   }
 
+  // No mark is ignored, and no carton or hole is made up.
+  claim if succeeds { result.pallet == pallet and is_picture_of(rows, result) }
+
   check_rows(rows, pallet)
 
   // In reading order, the first square of a carton is its top left corner.
   var layer = Layer(pallet)
-  for square in pallet.deck().squares() {
+  squares = pallet.deck().squares()
+  for at, square in squares {
+    invariant layer.pallet == pallet
+    invariant every carton in layer.cartons { sizes.has(carton.size) and is_drawn_in(rows, carton) }
+    invariant every done in squares[..at] {
+      rows[done.y][done.x] == bare or any carton in layer.cartons { carton.outline.has(done) }
+    }
+
     if rows[square.y][square.x] == bare or layer.carton_at(square) is not none { continue }
     carton = read_carton(rows, square, sizes)
     if not layer.has_room(carton.outline) {
