@@ -28,13 +28,15 @@ pub spec fn is_mark_of(mark: u8, carton: Carton, square: Square) -> Bool {
   mark == if is_on_side { '|' } else if is_on_end { '-' } else { ' ' }
 }
 
+pub spec fn is_drawn_at(rows: [Text], carton: Carton, square: Square) -> Bool {
+  0 <= square.y < rows.size
+    and 0 <= square.x < rows[square.y].size
+    and is_mark_of(rows[square.y][square.x], carton, square)
+}
+
 pub spec fn is_drawn_in(rows: [Text], carton: Carton) -> Bool {
   every square: Square {
-    if carton.outline.has(square) {
-      0 <= square.y < rows.size
-        and 0 <= square.x < rows[square.y].size
-        and is_mark_of(rows[square.y][square.x], carton, square)
-    }
+    if carton.outline.has(square) { is_drawn_at(rows, carton, square) }
   }
 }
 
@@ -48,6 +50,17 @@ pub spec fn is_picture_of(rows: [Text], layer: Layer) -> Bool {
         any carton in layer.cartons { carton.outline.has(square) }
       }
     }
+}
+
+// What someone meant who drew the rows correctly.
+pub spec fn is_meant(layer: Layer, rows: [Text], pallet: Pallet, sizes: [CartonSize]) -> Bool {
+  layer.pallet == pallet
+    and is_picture_of(rows, layer)
+    and every carton in layer.cartons { sizes.has(carton.size) }
+}
+
+pub spec fn has_outline(layer: Layer, outline: Rect) -> Bool {
+  any carton in layer.cartons { carton.outline == outline }
 }
 
 // The mark that belongs on a square of an outline, if there's no vent hole there.
@@ -67,9 +80,21 @@ fn check_rows(rows: [Text], pallet: Pallet) {
     every row in rows { row.size == pallet.width }
   }
 
+  claim every layer: Layer {
+    if layer.pallet == pallet and is_picture_of(rows, layer) { succeeds }
+  }
+
   for y, row in rows {
     for x, mark in row.bytes {
       if not [bare, corner, across, down, inside, vent].has(mark) {
+        spec square = Square { x, y }
+        prove every layer: Layer {
+          if is_picture_of(rows, layer) {
+            layer.pallet.deck().has(square)
+              and any carton in layer.cartons { is_drawn_at(rows, carton, square) }
+          }
+        }
+
         message = "a drawing can only have the marks + - | o . and spaces"
         fail DrawingError { square: Square { x, y }, message }
       }
@@ -84,14 +109,46 @@ fn check_rows(rows: [Text], pallet: Pallet) {
 
 // Follows the top and the left side from a top left corner, to the corners where they end.
 fn trace_outline(rows: [Text], start: Square) -> Rect {
+  claim every carton: Carton {
+    if is_drawn_in(rows, carton) and carton.outline.corner() == start {
+      succeeds and result == carton.outline
+    }
+  }
+
   top_row = rows[start.y]
   var x = start.x + 1, y = start.y + 1
-  while x < top_row.size and [across, vent].has(top_row[x]) { x += 1 }
+  while x < top_row.size and [across, vent].has(top_row[x]) {
+    invariant start.x < x and every passed in start.x + 1..x { top_row[passed] != corner }
+
+    x += 1
+  }
+
+  prove every carton: Carton {
+    if is_drawn_in(rows, carton) and carton.outline.corner() == start {
+      is_drawn_at(rows, carton, Square { x: carton.outline.right - 1, y: start.y })
+        and is_drawn_at(rows, carton, Square { x, y: start.y })
+        and x == carton.outline.right - 1
+    }
+  }
+
   if top_row.get(x) != corner {
     fail DrawingError { square: start, message: "the top side from this corner doesn't end in a +" }
   }
 
-  while y < rows.size and [down, vent].has(rows[y][start.x]) { y += 1 }
+  while y < rows.size and [down, vent].has(rows[y][start.x]) {
+    invariant start.y < y and every passed in start.y + 1..y { rows[passed][start.x] != corner }
+
+    y += 1
+  }
+
+  prove every carton: Carton {
+    if is_drawn_in(rows, carton) and carton.outline.corner() == start {
+      is_drawn_at(rows, carton, Square { x: start.x, y: carton.outline.bottom - 1 })
+        and is_drawn_at(rows, carton, Square { x: start.x, y })
+        and y == carton.outline.bottom - 1
+    }
+  }
+
   if y == rows.size or rows[y][start.x] != corner {
     fail DrawingError {
       square: start,
@@ -124,6 +181,10 @@ fn read_vents(rows: [Text], outline: Rect) -> Set<Square> {
     }
   }
 
+  claim every carton: Carton {
+    if is_drawn_in(rows, carton) and carton.outline == outline { succeeds }
+  }
+
   var vents = Set<Square>()
   squares = outline.squares()
   for at, square in squares {
@@ -146,6 +207,12 @@ fn read_vents(rows: [Text], outline: Rect) -> Set<Square> {
 fn read_carton(rows: [Text], start: Square, sizes: [CartonSize]) -> Carton {
   claim if succeeds {
     sizes.has(result.size) and result.outline.has(start) and is_drawn_in(rows, result)
+  }
+
+  claim every carton: Carton {
+    if is_drawn_in(rows, carton) and carton.outline.corner() == start and sizes.has(carton.size) {
+      succeeds and result.outline == carton.outline
+    }
   }
 
   mark = rows[start.y][start.x]
@@ -183,6 +250,15 @@ pub fn read(rows: [Text], pallet: Pallet, sizes: [CartonSize]) -> Layer {
   // No mark is ignored, and no carton or hole is made up.
   claim if succeeds { result.pallet == pallet and is_picture_of(rows, result) }
 
+  // A correct drawing is never refused, and each outline in it is read as just that one carton.
+  claim every meant: Layer {
+    if is_meant(meant, rows, pallet, sizes) {
+      succeeds
+        and every carton in result.cartons { has_outline(meant, carton.outline) }
+        and every carton in meant.cartons { has_outline(result, carton.outline) }
+    }
+  }
+
   check_rows(rows, pallet)
 
   // In reading order, the first square of a carton is its top left corner.
@@ -195,13 +271,51 @@ pub fn read(rows: [Text], pallet: Pallet, sizes: [CartonSize]) -> Layer {
       rows[done.y][done.x] == bare or any carton in layer.cartons { carton.outline.has(done) }
     }
 
+    invariant every meant: Layer {
+      if is_meant(meant, rows, pallet, sizes) {
+        every carton in layer.cartons { has_outline(meant, carton.outline) }
+      }
+    }
+
     if rows[square.y][square.x] == bare or layer.carton_at(square) is not none { continue }
+    prove every earlier: Square {
+      if pallet.deck().has(earlier) and earlier.is_before(square) { squares[..at].has(earlier) }
+    }
+
+    prove every meant: Layer {
+      if is_meant(meant, rows, pallet, sizes) {
+        every next in meant.cartons {
+          if next.outline.has(square) {
+            layer.is_free(next.outline) and next.outline.corner() == square
+          }
+        }
+      }
+    } by {
+      prove every next in meant.cartons {
+        if next.outline.has(square) {
+          layer.is_free(next.outline)
+            and is_drawn_at(rows, next, next.outline.corner())
+            and not squares[..at].has(next.outline.corner())
+        }
+      }
+    }
+
     carton = read_carton(rows, square, sizes)
     if not layer.has_room(carton.outline) {
       fail DrawingError { square, message: "this outline overlaps another" }
     }
 
     layer.add(carton)
+  }
+
+  prove every meant: Layer {
+    if is_meant(meant, rows, pallet, sizes) {
+      every carton in meant.cartons {
+        is_drawn_at(rows, carton, carton.outline.corner())
+          and squares.has(carton.outline.corner())
+          and has_outline(layer, carton.outline)
+      }
+    }
   }
 
   layer

@@ -48,10 +48,17 @@ pub fn Rect.place(self) -> Text {
   "{numbered("row", @top + 1, @bottom)}, {numbered("column", @left + 1, @right)}"
 }
 
+pub spec fn Square.is_before(self, other: Square) -> Bool {
+  @y < other.y or (@y == other.y and @x < other.x)
+}
+
 // Lists the squares in reading order.
 pub fn Rect.squares(self) -> List<Square> {
   claim every square: Square { result.has(square) == @has(square) }
   claim result.size == (@right - @left) * (@bottom - @top)
+  claim every j in 0..result.size {
+    every i in 0..j { result[i].is_before(result[j]) }
+  }
 
   var squares = List<Square>()
   for y in @top..@bottom {
