@@ -54,9 +54,7 @@ pub spec fn is_picture_of(rows: [Text], layer: Layer) -> Bool {
 
 // What someone meant who drew the rows correctly.
 pub spec fn is_meant(layer: Layer, rows: [Text], pallet: Pallet, sizes: [CartonSize]) -> Bool {
-  layer.pallet == pallet
-    and is_picture_of(rows, layer)
-    and every carton in layer.cartons { sizes.has(carton.size) }
+  layer.is_made_for(pallet, sizes) and is_picture_of(rows, layer)
 }
 
 pub spec fn has_outline(layer: Layer, outline: Rect) -> Bool {

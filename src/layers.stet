@@ -64,6 +64,10 @@ pub type Layer {
 
 pub fn Layer.new(pallet: Pallet) -> Layer { Layer { pallet } }
 
+pub spec fn Layer.is_made_for(self, pallet: Pallet, sizes: [CartonSize]) -> Bool {
+  @pallet == pallet and every carton in @cartons { sizes.has(carton.size) }
+}
+
 // Returns the position in `cartons` of the carton that covers the square.
 pub fn Layer.carton_at(self, square: Square) -> Size? {
   claim if result is some(index) { index < @cartons.size }

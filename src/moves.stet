@@ -64,6 +64,25 @@ pub spec fn Move.takes_layer(self, from: Layer, to: Layer) -> Bool {
     }
 }
 
+// Making the moves in order takes one layer to the other.
+pub spec fn lead_to(moves: [Move], from: Layer, to: Layer) -> Bool {
+  // However many moves there are, no carton is lost or becomes one of another size.
+  claim if result {
+    to.pallet == from.pallet and to.cartons.size == from.cartons.size
+  }
+
+  claim if result {
+    every after in to.cartons {
+      any before in from.cartons { after.size == before.size }
+    }
+  }
+
+  last = moves.last() else return identical(from, to)
+  any before: Layer {
+    lead_to(moves[..moves.size - 1], from, before) and last.takes_layer(before, to)
+  }
+}
+
 fn Move.square(self, square: Square, pallet: Pallet) -> Square {
   claim if @fits(pallet) { @takes(square, result, pallet) }
 
@@ -149,6 +168,20 @@ pub fn Move.layer(self, layer: Layer) -> Layer {
     invariant moved.pallet == layer.pallet and identical(moved.cartons, sorted[..at])
 
     moved.add(carton)
+  }
+
+  moved
+}
+
+pub fn make_all(moves: [Move], layer: Frozen<Layer>) -> Frozen<Layer> {
+  require moves.all(move => move.fits(layer.pallet))
+  claim lead_to(moves, layer, result)
+
+  var moved = layer
+  for at, move in moves {
+    invariant lead_to(moves[..at], layer, moved)
+
+    moved = Frozen.of(move.layer(moved))
   }
 
   moved

@@ -83,6 +83,12 @@ fn parse_size(line: Line) -> CartonSize {
 data Drawing { heading: Line, rows: List<Line> }
 
 fn Drawing.read(self, pallet: Pallet, sizes: [CartonSize]) -> Layer {
+  claim if succeeds {
+    result.is_made_for(pallet, sizes) and result.cartons.size > 0
+  }
+
+  claim if succeeds { drawing.is_picture_of(@rows.map(row => row.text), result) }
+
   if @rows.size != pallet.depth {
     fail @heading.error(
       "this drawing is {@rows.size} deep, but the pallet is {pallet.depth} deep. "
@@ -155,23 +161,34 @@ fn parse_declarations(lines: [Line]) -> Declarations {
   declared
 }
 
-// Reads a layer's name and then its moves, which are made in the order that they're written.
-fn parse_level(line: Line, entry: Str, drawn: Map<Text, Frozen<Layer>>) -> Level {
-  words = entry.words().list()
-  name = words.first() else fail line.error("expected a layer's name")
-  var layer = drawn.get(name) else fail line.error("no layer called {name} is drawn")
-  for pair in words[1..].chunks(2) {
-    written = pair.join(" ")
-    move = Move.all.first_where(each_move => each_move.words == written) else {
-      known = Move.all.map(each_move => each_move.words).join(", ")
-      fail line.error("`{written}` isn't one of: {known}")
-    }
+fn parse_move(line: Line, written: Str, pallet: Pallet) -> Move {
+  claim if succeeds { result.words == written and result.fits(pallet) }
 
-    if not move.fits(layer.pallet) { fail line.error("a quarter turn needs a square pallet") }
-    layer = Frozen.of(move.layer(layer))
+  move = Move.all.first_where(each_move => each_move.words == written) else {
+    known = Move.all.map(each_move => each_move.words).join(", ")
+    fail line.error("`{written}` isn't one of: {known}")
   }
 
-  Level { label: words.join(" "), layer }
+  if not move.fits(pallet) { fail line.error("a quarter turn needs a square pallet") }
+  move
+}
+
+// The layer is one of those that were drawn, after any number of moves.
+spec fn comes_from(layer: Layer, drawn: Map<Text, Frozen<Layer>>) -> Bool {
+  any _, original in drawn {
+    any made: List<Move> { moves.lead_to(made, original, layer) }
+  }
+}
+
+// Reads a layer's name and then its moves, which are made in the order that they're written.
+fn parse_level(line: Line, entry: Str, drawn: Map<Text, Frozen<Layer>>) -> Level {
+  claim if succeeds { comes_from(result.layer, drawn) }
+
+  words = entry.words().list()
+  name = words.first() else fail line.error("expected a layer's name")
+  layer = drawn.get(name) else fail line.error("no layer called {name} is drawn")
+  written = words[1..].chunks(2).map(pair => parse_move(line, pair.join(" "), layer.pallet))
+  Level { label: words.join(" "), layer: moves.make_all(written, layer) }
 }
 
 // Splits `repeat 3: A, B` into its count and its layers. A line with no colon is stacked once.
@@ -185,11 +202,15 @@ fn parse_repeat(line: Line) -> (Int, Str) {
 }
 
 fn parse_stack(lines: [Line], drawn: Map<Text, Frozen<Layer>>) -> List<Level> {
+  claim if succeeds {
+    every level in result { comes_from(level.layer, drawn) }
+  }
+
   var stack = List<Level>(), cartons: i128 = 0
   for line in lines {
     if line.text.is_empty() { continue }
     (count, entries) = parse_repeat(line)
-    levels = entries.split(',').map(entry => parse_level(line, entry, drawn))
+    levels = entries.split(',').list().map(entry => parse_level(line, entry, drawn))
     cartons += i128(count) * levels.sum(level => level.layer.cartons.size)
     if cartons > max_cartons {
       fail line.error("the stack has more than {max_cartons} cartons, which is too many to check")
@@ -206,6 +227,13 @@ fn missing(example: Str) -> PlanError {
 }
 
 pub fn parse(text: Str) -> Plan {
+  // Every layer that's stacked is on the plan's pallet, with cartons of the plan's sizes.
+  claim if succeeds {
+    result.stack.size > 0 and every level in result.stack {
+      level.layer.is_made_for(result.pallet, result.sizes) and level.layer.cartons.size > 0
+    }
+  }
+
   lines = split_lines(text)
   heading = lines.find_where(line => line.text == "stack")
   declared = parse_declarations(lines[..heading else lines.size])
@@ -214,6 +242,10 @@ pub fn parse(text: Str) -> Plan {
 
   var drawn = Map<Text, Frozen<Layer>>()
   for name, picture in declared.drawings {
+    invariant every _, layer in drawn {
+      layer.is_made_for(pallet, declared.sizes) and layer.cartons.size > 0
+    }
+
     drawn[name] = Frozen.of(picture.read(pallet, declared.sizes))
   }
 
