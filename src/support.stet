@@ -34,6 +34,39 @@ pub spec fn area_of(outline: Rect) -> Int {
   (outline.right - outline.left) * (outline.bottom - outline.top)
 }
 
+// How long a stretch two ranges have in common.
+spec fn shared_length(from: Int, to: Int, other_from: Int, other_to: Int) -> Int {
+  max(min(to, other_to) - max(from, other_from), 0)
+}
+
+pub spec fn shared_area(a: Rect, b: Rect) -> Int {
+  shared_length(a.left, a.right, b.left, b.right) * shared_length(a.top, a.bottom, b.top, b.bottom)
+}
+
+// The contacts name just the cartons that lie under the outline, once each and in order, and
+// each has the number of squares that lie on its carton.
+pub spec fn are_contacts_of(contacts: [Contact], outline: Rect, below: Layer) -> Bool {
+  every contact in contacts {
+    contact.carton < below.cartons.size
+      and outline.overlaps(below.cartons[contact.carton].outline)
+      and contact.squares == shared_area(outline, below.cartons[contact.carton].outline)
+  }
+    and every index, carton in below.cartons {
+      if outline.overlaps(carton.outline) {
+        any contact in contacts { contact.carton == index }
+      }
+    }
+    and every j in 0..contacts.size {
+      every i in 0..j { contacts[i].carton < contacts[j].carton }
+    }
+}
+
+// How many squares two rectangles share before square (x, y) of the first, in reading order.
+spec fn shared_before(a: Rect, b: Rect, x: Int, y: Int) -> Int {
+  shared_length(a.left, a.right, b.left, b.right) * shared_length(a.top, y, b.top, b.bottom)
+    + if b.top <= y < b.bottom { shared_length(a.left, x, b.left, b.right) } else { 0 }
+}
+
 fn on_pallet(outline: Rect) -> Support {
   Support { supported: outline.area(), area: outline.area(), contacts: [] }
 }
@@ -41,15 +74,34 @@ fn on_pallet(outline: Rect) -> Support {
 fn on_layer(outline: Rect, below: Layer) -> Support {
   claim result.area == area_of(outline)
   claim result.supported == covered_under(outline, below)
+  claim are_contacts_of(result.contacts, outline, below)
 
   var supported = 0, shares = Map<Size, Int>()
   for y in outline.top..outline.bottom {
     invariant supported == range_list(outline.top, y)
       .sum(row => covered_in_row(below, row, outline.left, outline.right))
+    invariant every index, count in shares {
+      index < below.cartons.size
+        and 0 < count <= supported
+        and outline.overlaps(below.cartons[index].outline)
+    }
+
+    invariant every index, carton in below.cartons {
+      (shares.get(index) else 0) == shared_before(outline, carton.outline, outline.left, y)
+    }
 
     spec in_earlier_rows = supported
     for x in outline.left..outline.right {
       invariant supported == in_earlier_rows + covered_in_row(below, y, outline.left, x)
+      invariant every index, count in shares {
+        index < below.cartons.size
+          and 0 < count <= supported
+          and outline.overlaps(below.cartons[index].outline)
+      }
+
+      invariant every index, carton in below.cartons {
+        (shares.get(index) else 0) == shared_before(outline, carton.outline, x, y)
+      }
 
       carton = below.carton_at(Square { x, y }) else continue
       supported += 1
@@ -57,12 +109,25 @@ fn on_layer(outline: Rect, below: Layer) -> Support {
     }
   }
 
-  contacts = shares.map((carton, squares) => Contact { carton, squares })
-  Support {
-    supported,
-    area: outline.area(),
-    contacts: contacts.sorted_by(contact => contact.carton),
+  var contacts = shares.map((carton, squares) => Contact { carton, squares })
+  spec unsorted = contacts
+  prove every index, carton in below.cartons {
+    (shares.get(index) else 0) == shared_area(outline, carton.outline)
   }
+
+  prove every index, carton in below.cartons {
+    if outline.overlaps(carton.outline) { shares.has(index) }
+  }
+
+  prove every index, _ in shares {
+    any contact in contacts { contact.carton == index }
+  }
+
+  prove contacts.all_distinct(contact => contact.carton)
+  contacts.sort_by(contact => contact.carton)
+  proof permutation_has_same_items(contacts, unsorted)
+  proof permutation_distinct(contacts, unsorted, contact => contact.carton)
+  Support { supported, area: outline.area(), contacts }
 }
 
 pub fn Support.is_poor(self, minimum: Percent) -> Bool {
@@ -82,6 +147,31 @@ pub fn Support.needed(self, minimum: Percent) -> Int { (@area * minimum).ceil_di
 // A carton that rests on several others ties them together.
 pub fn Support.is_bridging(self) -> Bool { @contacts.size >= 2 }
 
+pub proof fn bridging_is_resting_on_two(support: Support, outline: Rect, below: Layer) {
+  require are_contacts_of(support.contacts, outline, below)
+  claim support.is_bridging() == any j, second in below.cartons {
+    outline.overlaps(second.outline)
+      and any i in 0..j { outline.overlaps(below.cartons[i].outline) }
+  }
+
+  if support.contacts.size >= 2 {
+    prove support.contacts[0].carton < support.contacts[1].carton
+  }
+}
+
+// Each carton has its contacts with the layer just below it, and those on the pallet have none.
+pub spec fn has_contacts_of(supports: [List<Support>], stack: [Frozen<Layer>]) -> Bool {
+  supports.size == stack.size and every level, layer in stack {
+    supports[level].size == layer.cartons.size and every index, carton in layer.cartons {
+      if level == 0 {
+        supports[level][index].contacts.size == 0
+      } else {
+        are_contacts_of(supports[level][index].contacts, carton.outline, stack[level - 1])
+      }
+    }
+  }
+}
+
 // Returns the support of each carton of each layer.
 pub fn of_stack(stack: [Frozen<Layer>]) -> List<List<Support>> {
   claim result.size == stack.size
@@ -99,6 +189,8 @@ pub fn of_stack(stack: [Frozen<Layer>]) -> List<List<Support>> {
           }
     }
   }
+
+  claim has_contacts_of(result, stack)
 
   List.filled_by(stack.size, level => {
     stack[level].cartons.map(carton => {
