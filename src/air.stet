@@ -1,5 +1,5 @@
 // Follows air straight up through a stack, by way of vent holes and the gaps between cartons.
-import graph { UnionFind }
+import ./chains { Link, are_groups_of, is_listed }
 import ./grid { Pallet, Square }
 import ./layers { Layer }
 
@@ -22,6 +22,10 @@ pub spec fn is_open(stack: [Frozen<Layer>], square: Square) -> Bool {
   every layer in stack { leaves_clear(layer, square) }
 }
 
+pub spec fn is_lowest_blocker(stack: [Frozen<Layer>], level: Size, square: Square) -> Bool {
+  level < stack.size and is_open(stack[..level], square) and not leaves_clear(stack[level], square)
+}
+
 fn blocks(layer: Layer, square: Square) -> Bool {
   claim result == not leaves_clear(layer, square)
 
@@ -30,42 +34,83 @@ fn blocks(layer: Layer, square: Square) -> Bool {
 
 fn lowest_blocker(stack: [Frozen<Layer>], square: Square) -> Size? {
   claim (result is none) == is_open(stack, square)
-  claim if result is some(level) {
-    level < stack.size
-      and is_open(stack[..level], square)
-      and not leaves_clear(stack[level], square)
-  }
+  claim if result is some(level) { is_lowest_blocker(stack, level, square) }
 
   stack.find_where(layer => blocks(layer, square))
 }
 
-// Gives each square a label, which is the same for squares that are joined along their sides.
-// The squares have to be in reading order.
-fn label_neighbors(squares: [Square]) -> Map<Square, Size> {
-  var positions = Map<Square, Size>(), joined = UnionFind()
+spec fn share_a_side(a: Square, b: Square) -> Bool { (a.x - b.x).abs() + (a.y - b.y).abs() == 1 }
+
+spec fn are_links_of(links: [Link], squares: [Square]) -> Bool {
+  every link in links {
+    link.from < squares.size
+      and link.to < squares.size
+      and share_a_side(squares[link.from], squares[link.to])
+  }
+    and every from, a in squares {
+      every to, b in squares {
+        if share_a_side(a, b) and b.is_before(a) { links.has(Link { from, to }) }
+      }
+    }
+}
+
+proof fn links_are_neighbors(squares: [Square], links: [Link]) {
+  require are_links_of(links, squares)
+  claim every a: Square {
+    every b: Square {
+      (is_listed(a, b, squares, links) or is_listed(b, a, squares, links))
+        == (squares.has(a) and squares.has(b) and share_a_side(a, b))
+    }
+  }
+}
+
+// Links each square to those on its left and above it.
+fn link_neighbors(squares: [Square]) -> List<Link> {
+  proved require squares.all_distinct(square => square)
+  claim are_links_of(result, squares)
+
+  var positions = Map<Square, Size>()
   for position, square in squares {
+    invariant every key, at in positions { at < position and squares[at] == key }
+    invariant every at in 0..position { positions.get(squares[at]) == at }
+
     positions[square] = position
-    for earlier in [Square { ..square, x: square.x - 1 }, Square { ..square, y: square.y - 1 }] {
-      if positions.get(earlier) is some(neighbor) { _ = joined.union(position, neighbor) }
+  }
+
+  var links = List<Link>()
+  for from, square in squares {
+    invariant every link in links {
+      link.from < squares.size
+        and link.to < squares.size
+        and share_a_side(squares[link.from], squares[link.to])
+    }
+
+    invariant every done in 0..from {
+      every to, b in squares {
+        if share_a_side(squares[done], b) and b.is_before(squares[done]) {
+          links.has(Link { from: done, to })
+        }
+      }
+    }
+
+    if positions.get(Square { ..square, x: square.x - 1 }) is some(to) {
+      links.push(Link { from, to })
+    }
+
+    if positions.get(Square { ..square, y: square.y - 1 }) is some(to) {
+      links.push(Link { from, to })
     }
   }
 
-  Map.of(squares, square => (square, joined.find(positions[square])))
+  links
 }
 
-fn into_channels(open: [Square]) -> List<Channel> {
-  claim every channel in result { channel.squares.size > 0 }
-  claim every channel in result {
-    every square in channel.squares { open.has(square) }
-  }
+spec fn is_open_on(pallet: Pallet, stack: [Frozen<Layer>], square: Square) -> Bool {
+  pallet.deck().has(square) and is_open(stack, square)
+}
 
-  claim every square in open {
-    any channel in result { channel.squares.has(square) }
-  }
-
-  labels = label_neighbors(open)
-  groups = open.group_by(square => labels[square])
-  groups.values().map(squares => Channel { squares })
+spec fn are_open_neighbors(pallet: Pallet, stack: [Frozen<Layer>], a: Square, b: Square) -> Bool {
+  is_open_on(pallet, stack, a) and is_open_on(pallet, stack, b) and share_a_side(a, b)
 }
 
 pub fn follow(stack: [Frozen<Layer>], pallet: Pallet) -> Air {
@@ -83,12 +128,32 @@ pub fn follow(stack: [Frozen<Layer>], pallet: Pallet) -> Air {
     }
   }
 
+  // Each open square is in just one channel, and two of them are in the same one exactly when a
+  // path of open squares joins them, side to side.
+  claim are_groups_of(
+    result.channels.map(channel => channel.squares),
+    square => is_open_on(pallet, stack, square),
+    (a, b) => are_open_neighbors(pallet, stack, a, b),
+  )
+
+  // Every other square has the lowest layer that blocks it.
+  claim every square: Square {
+    result.blockers.has(square) == (pallet.deck().has(square) and not is_open(stack, square))
+  }
+
+  claim every square, level in result.blockers { is_lowest_blocker(stack, level, square) }
+
   var open = List<Square>(), blockers = Map<Square, Size>()
   squares = pallet.deck().squares()
   for at, square in squares {
     invariant every found in open { pallet.deck().has(found) and is_open(stack, found) }
+    invariant open.all_distinct(found => found) and every found in open { squares[..at].has(found) }
     invariant every done in squares[..at] {
-      if is_open(stack, done) { open.has(done) }
+      if is_open(stack, done) { open.has(done) } else { blockers.has(done) }
+    }
+
+    invariant every blocked, level in blockers {
+      pallet.deck().has(blocked) and is_lowest_blocker(stack, level, blocked)
     }
 
     if lowest_blocker(stack, square) is some(level) {
@@ -98,5 +163,18 @@ pub fn follow(stack: [Frozen<Layer>], pallet: Pallet) -> Air {
     }
   }
 
-  Air { channels: into_channels(open), blockers }
+  links = link_neighbors(open)
+  proof links_are_neighbors(open, links)
+  prove every square: Square { open.has(square) == is_open_on(pallet, stack, square) }
+  groups = chains.split(open, links)
+  proof chains.groups_follow_rule(
+    groups,
+    open,
+    links,
+    square => is_open_on(pallet, stack, square),
+    (a, b) => are_open_neighbors(pallet, stack, a, b),
+  )
+  channels = groups.map(group => Channel { squares: group })
+  prove channels.map(channel => channel.squares) == groups
+  Air { channels, blockers }
 }

@@ -30,3 +30,11 @@ test "open squares are one channel if they share a side, but not a corner" {
   expect channels_in([[".++.", ".++.", "...."]]).size == 1
   expect channels_in([["++..", "++..", "..++", "..++"]]).size == 2
 }
+
+test "branches that only meet further down are one channel" {
+  expect channels_in([[".++.++.", ".++.++.", "......."]]).map(squares => squares.size) == [13]
+}
+
+test "a channel doesn't wrap around from the end of a row to the start of the next" {
+  expect channels_in([[".++.", ".++."]]) == [[(0, 0), (0, 1)], [(3, 0), (3, 1)]]
+}
