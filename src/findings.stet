@@ -32,7 +32,12 @@ pub fn examine(plan: Plan) -> Findings {
 
   stack = plan.stack.map(level => level.layer)
   supports = support.of_stack(stack)
-  Findings { plan, supports, towers: towers.find(supports), air: air.follow(stack, plan.pallet) }
+  Findings {
+    plan,
+    supports,
+    towers: towers.find(stack, supports),
+    air: air.follow(stack, plan.pallet),
+  }
 }
 
 pub fn Findings.has_poor_support(self) -> Bool {

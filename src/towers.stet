@@ -1,6 +1,7 @@
 // Finds the parts of a stack that nothing ties together.
-import graph { UnionFind }
-import ./support { Support }
+import ./chains { Link, are_groups_of, are_joined, is_listed }
+import ./layers { Layer }
+import ./support { Support, has_contacts_of }
 
 // A carton, by its layer's position in the stack and its own in that layer.
 pub data Member { level: Size, carton: Size }
@@ -8,35 +9,169 @@ pub data Member { level: Size, carton: Size }
 // Cartons that rest on each other, directly or through other members, from the bottom up.
 pub data Tower { members: List<Member> }
 
-fn groups(supports: [List<Support>]) -> List<Tower> {
-  // Each carton goes by its position in `members`.
-  var members = List<Member>(), joined = UnionFind(), first_below = 0
-  for level, layer in supports {
-    first = members.size
-    for carton, support in layer {
-      for contact in support.contacts {
-        _ = joined.union(members.size, first_below + contact.carton)
-      }
+pub spec fn Member.is_in(self, stack: [Frozen<Layer>]) -> Bool {
+  @level < stack.size and @carton < stack[@level].cartons.size
+}
 
-      members.push(Member { level, carton })
+// It's in the layer just above the other, and covers at least one of the other's squares.
+pub spec fn Member.rests_on(self, other: Member, stack: [Frozen<Layer>]) -> Bool {
+  @is_in(stack)
+    and other.is_in(stack)
+    and @level == other.level + 1
+    and stack[@level].cartons[@carton].outline.overlaps(
+      stack[other.level].cartons[other.carton].outline
+    )
+}
+
+// A chain of cartons, each resting on or under the next, joins any two.
+pub spec fn holds_together(stack: [Frozen<Layer>]) -> Bool {
+  every a: Member {
+    every b: Member {
+      if a.is_in(stack) and b.is_in(stack) {
+        are_joined(a, b, (upper, lower) => upper.rests_on(lower, stack))
+      }
+    }
+  }
+}
+
+// Each carton is in just one tower, and two are in the same one exactly when such a chain joins
+// them.
+pub spec fn are_towers_of(towers: [Tower], stack: [Frozen<Layer>]) -> Bool {
+  are_groups_of(
+    towers.map(tower => tower.members),
+    member => member.is_in(stack),
+    (upper, lower) => upper.rests_on(lower, stack),
+  )
+}
+
+// All the cartons from the bottom up, and the position in `members` at which each layer starts.
+data Numbering { members: List<Member>, starts: List<Size> }
+
+spec fn Numbering.is_of(self, stack: [Frozen<Layer>]) -> Bool {
+  @starts.size == stack.size
+    and every at, member in @members {
+      member.is_in(stack) and @starts[member.level] + member.carton == at
+    }
+    and every level, layer in stack {
+      every carton in 0..layer.cartons.size {
+        @members.get(@starts[level] + carton) == Member { level, carton }
+      }
+    }
+}
+
+fn number_cartons(stack: [Frozen<Layer>]) -> Numbering {
+  claim result.is_of(stack)
+
+  var members = List<Member>(), starts = List<Size>()
+  for level, layer in stack {
+    invariant starts.size == level
+    invariant every at, member in members {
+      member.is_in(stack) and member.level < level and starts[member.level] + member.carton == at
     }
 
-    first_below = first
+    invariant every done in 0..level {
+      every carton in 0..stack[done].cartons.size {
+        members.get(starts[done] + carton) == Member { level: done, carton }
+      }
+    }
+
+    starts.push(members.size)
+    members.append(List.filled_by(layer.cartons.size, carton => Member { level, carton }))
   }
 
-  var by_root = Map<Size, Tower>()
-  for number, member in members {
-    by_root.get_or_insert(joined.find(number), Tower { members: [] }).members.push(member)
+  Numbering { members, starts }
+}
+
+// Links each carton to those that it rests on.
+fn Numbering.links(self, stack: [Frozen<Layer>], supports: [List<Support>]) -> List<Link> {
+  proved require @is_of(stack) and has_contacts_of(supports, stack)
+  claim every link in result {
+    link.from < @members.size
+      and link.to < @members.size
+      and @members[link.from].rests_on(@members[link.to], stack)
   }
 
-  by_root.values()
+  claim every from, upper in @members {
+    every to, lower in @members {
+      if upper.rests_on(lower, stack) { result.has(Link { from, to }) }
+    }
+  }
+
+  var links = List<Link>()
+  for from, member in @members {
+    invariant every link in links {
+      link.from < @members.size
+        and link.to < @members.size
+        and @members[link.from].rests_on(@members[link.to], stack)
+    }
+
+    invariant every done in 0..from {
+      every to, lower in @members {
+        if @members[done].rests_on(lower, stack) { links.has(Link { from: done, to }) }
+      }
+    }
+
+    if member.level == 0 { continue }
+    contacts = supports[member.level][member.carton].contacts
+    added = contacts.map(contact => Link { from, to: @starts[member.level - 1] + contact.carton })
+    prove every link in added {
+      link.from == from and link.to < @members.size and member.rests_on(@members[link.to], stack)
+    }
+
+    prove every to, lower in @members {
+      if member.rests_on(lower, stack) { added.has(Link { from, to }) }
+    }
+
+    links.append(added)
+  }
+
+  links
+}
+
+fn groups(stack: [Frozen<Layer>], supports: [List<Support>]) -> List<Tower> {
+  proved require has_contacts_of(supports, stack)
+  claim are_towers_of(result, stack)
+
+  numbering = number_cartons(stack)
+  members = numbering.members
+  links = numbering.links(stack, supports)
+  prove every member: Member { members.has(member) == member.is_in(stack) } by {
+    prove if member.is_in(stack) {
+      members.get(numbering.starts[member.level] + member.carton) == member
+    }
+  }
+
+  prove every a: Member {
+    every b: Member { is_listed(a, b, members, links) == a.rests_on(b, stack) }
+  }
+
+  joined = chains.split(members, links)
+  proof chains.groups_follow_rule(
+    joined,
+    members,
+    links,
+    member => member.is_in(stack),
+    (upper, lower) => upper.rests_on(lower, stack),
+  )
+  towers = joined.map(group => Tower { members: group })
+  prove towers.map(tower => tower.members) == joined
+  towers
 }
 
 // Returns no towers if the stack holds together. Nor does one layer have any, as nothing is
 // stacked.
-pub fn find(supports: [List<Support>]) -> List<Tower> {
-  towers = groups(supports)
-  if supports.size == 1 or towers.size == 1 { [] } else { towers }
+pub fn find(stack: [Frozen<Layer>], supports: [List<Support>]) -> List<Tower> {
+  proved require has_contacts_of(supports, stack)
+  claim result.is_empty() == (stack.size == 1 or holds_together(stack))
+  claim result.is_empty() or are_towers_of(result, stack)
+
+  towers = groups(stack, supports)
+  spec parts = towers.map(tower => tower.members)
+  prove if towers.size >= 2 {
+    not are_joined(parts[0][0], parts[1][0], (upper, lower) => upper.rests_on(lower, stack))
+  }
+
+  if stack.size == 1 or towers.size == 1 { [] } else { towers }
 }
 
 // If no carton of the top layer bridges, returns how many layers lie under those that don't.

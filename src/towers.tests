@@ -6,7 +6,8 @@ const left_tie: List<Text> = [".++...", ".++..."]
 const right_tie: List<Text> = ["...++.", "...++."]
 
 fn towers_in(drawings: List<List<Text>>) -> List<List<(Size, Size)>> {
-  towers = find(support.of_stack(stacked(drawings)))
+  stack = stacked(drawings)
+  towers = find(stack, support.of_stack(stack))
   towers.map(tower => tower.members.map(member => (member.level, member.carton)))
 }
 
