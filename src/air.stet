@@ -113,6 +113,16 @@ spec fn are_open_neighbors(pallet: Pallet, stack: [Frozen<Layer>], a: Square, b:
   is_open_on(pallet, stack, a) and is_open_on(pallet, stack, b) and share_a_side(a, b)
 }
 
+// Each open square is in just one channel, and two of them are in the same one exactly when a
+// path of open squares joins them, side to side.
+pub spec fn are_channels_of(channels: [Channel], stack: [Frozen<Layer>], pallet: Pallet) -> Bool {
+  are_groups_of(
+    channels.map(channel => channel.squares),
+    square => is_open_on(pallet, stack, square),
+    (a, b) => are_open_neighbors(pallet, stack, a, b),
+  )
+}
+
 pub fn follow(stack: [Frozen<Layer>], pallet: Pallet) -> Air {
   // A channel is open only if every layer leaves it clear.
   claim every channel in result.channels {
@@ -128,13 +138,8 @@ pub fn follow(stack: [Frozen<Layer>], pallet: Pallet) -> Air {
     }
   }
 
-  // Each open square is in just one channel, and two of them are in the same one exactly when a
-  // path of open squares joins them, side to side.
-  claim are_groups_of(
-    result.channels.map(channel => channel.squares),
-    square => is_open_on(pallet, stack, square),
-    (a, b) => are_open_neighbors(pallet, stack, a, b),
-  )
+  claim are_channels_of(result.channels, stack, pallet)
+  claim result.channels.is_empty() == not any square: Square { is_open_on(pallet, stack, square) }
 
   // Every other square has the lowest layer that blocks it.
   claim every square: Square {
@@ -176,5 +181,6 @@ pub fn follow(stack: [Frozen<Layer>], pallet: Pallet) -> Air {
   )
   channels = groups.map(group => Channel { squares: group })
   prove channels.map(channel => channel.squares) == groups
+  prove if channels.size > 0 { is_open_on(pallet, stack, channels[0].squares[0]) }
   Air { channels, blockers }
 }

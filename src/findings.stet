@@ -1,9 +1,10 @@
 // Runs every check on a plan's stack, and decides whether it passes.
-import ./air { Air, leaves_clear }
-import ./grid { Square }
+import ./air { Air, are_channels_of, is_open }
+import ./grid { Pallet, Square }
+import ./layers { Layer }
 import ./plans { Plan }
-import ./support { Support, area_of, covered_under }
-import ./towers { Tower }
+import ./support { Percent, Support, area_of, covered_under, has_contacts_of, has_counts_of }
+import ./towers { Tower, are_towers_of, holds_together }
 
 pub data Findings {
   plan: Plan,
@@ -12,26 +13,81 @@ pub data Findings {
   air: Air,
 }
 
-pub fn examine(plan: Plan) -> Findings {
-  // A stack never passes with a carton that's under the minimum, or with no way through for air.
-  claim if result.passes() {
-    every level in 1..plan.stack.size {
-      every carton in plan.stack[level].layer.cartons {
-        covered_under(carton.outline, plan.stack[level - 1].layer) * 100
-          >= plan.minimum_support * area_of(carton.outline)
+spec fn layers_of(plan: Plan) -> [Frozen<Layer>] { plan.stack.map(level => level.layer) }
+
+spec fn is_well_supported(stack: [Frozen<Layer>], minimum: Percent) -> Bool {
+  every level in 1..stack.size {
+    every carton in stack[level].cartons {
+      covered_under(carton.outline, stack[level - 1]) * 100 >= minimum * area_of(carton.outline)
+    }
+  }
+}
+
+spec fn is_tied(stack: [Frozen<Layer>]) -> Bool { stack.size == 1 or holds_together(stack) }
+
+spec fn lets_air_through(stack: [Frozen<Layer>], pallet: Pallet) -> Bool {
+  any square: Square { pallet.deck().has(square) and is_open(stack, square) }
+}
+
+pub spec fn is_sound(plan: Plan) -> Bool {
+  stack = layers_of(plan)
+  is_well_supported(stack, plan.minimum_support)
+    and is_tied(stack)
+    and lets_air_through(stack, plan.pallet)
+}
+
+spec fn nothing_hangs_in_the_air(stack: [Frozen<Layer>]) -> Bool {
+  every level in 1..stack.size {
+    every carton in stack[level].cartons {
+      any below in stack[level - 1].cartons { carton.outline.overlaps(below.outline) }
+    }
+  }
+}
+
+spec fn all_meet(supports: [List<Support>], minimum: Percent) -> Bool {
+  every layer in supports {
+    every carton in layer { carton.supported * 100 >= minimum * carton.area }
+  }
+}
+
+proof fn counts_decide_support(
+  supports: [List<Support>],
+  stack: [Frozen<Layer>],
+  minimum: Percent,
+) {
+  require has_counts_of(supports, stack)
+  claim all_meet(supports, minimum) == is_well_supported(stack, minimum)
+  claim if is_well_supported(stack, minimum) { nothing_hangs_in_the_air(stack) }
+
+  prove every level in 1..stack.size {
+    every carton in stack[level].cartons {
+      if covered_under(carton.outline, stack[level - 1]) > 0 {
+        any below in stack[level - 1].cartons { carton.outline.overlaps(below.outline) }
       }
     }
+  } by {
+    support.what_is_supported_rests_on_a_carton(carton.outline, stack[level - 1])
   }
+}
 
-  claim if result.passes() {
-    any square: Square {
-      plan.pallet.deck().has(square)
-        and every level in plan.stack { leaves_clear(level.layer, square) }
-    }
-  }
+pub fn examine(plan: Plan) -> Findings {
+  // A stack passes exactly when it's sound, and each fault is found exactly when it's there.
+  claim result.passes() == is_sound(plan)
+  claim result.has_poor_support() == not is_well_supported(layers_of(plan), plan.minimum_support)
+  claim result.towers.is_empty() == is_tied(layers_of(plan))
+  claim result.air.channels.is_empty() == not lets_air_through(layers_of(plan), plan.pallet)
+  claim if result.passes() { nothing_hangs_in_the_air(layers_of(plan)) }
+
+  // What the report lists is about this plan's stack.
+  claim identical(result.plan, plan)
+  claim has_counts_of(result.supports, layers_of(plan))
+  claim has_contacts_of(result.supports, layers_of(plan))
+  claim result.towers.is_empty() or are_towers_of(result.towers, layers_of(plan))
+  claim are_channels_of(result.air.channels, layers_of(plan), plan.pallet)
 
   stack = plan.stack.map(level => level.layer)
   supports = support.of_stack(stack)
+  proof counts_decide_support(supports, stack, plan.minimum_support)
   Findings {
     plan,
     supports,
@@ -41,6 +97,8 @@ pub fn examine(plan: Plan) -> Findings {
 }
 
 pub fn Findings.has_poor_support(self) -> Bool {
+  claim result == not all_meet(@supports, @plan.minimum_support)
+
   @supports.any(layer => layer.any(carton => carton.is_poor(@plan.minimum_support)))
 }
 

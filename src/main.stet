@@ -25,6 +25,14 @@ fn report_error(exit_code: u8, message: Str) -> u8 {
 }
 
 fn main() -> u8 {
+  // Once a plan has been read and its report printed, the exit code gives the verdict on it.
+  claim every plans.parse(_) returned plan {
+    result == 3 or result == if findings.is_sound(plan) { 0 } else { 1 }
+  }
+
+  claim if plans.parse failed _ { result == 2 }
+  claim if plans.parse returned _ { (result == 3) == (io.with_stdout failed _) }
+
   options = cli.read<Options>("palletcheck") catch e { return cli.report(e) }
   input = io.reader_or_stdin(options.plan?.path()).read_all() catch e {
     return report_error(bad_input, "{e}")

@@ -30,6 +30,12 @@ pub spec fn covered_under(outline: Rect, layer: Layer) -> Int {
     .sum(y => covered_in_row(layer, y, outline.left, outline.right))
 }
 
+pub proof fn what_is_supported_rests_on_a_carton(outline: Rect, below: Layer) {
+  claim if covered_under(outline, below) > 0 {
+    any carton in below.cartons { outline.overlaps(carton.outline) }
+  }
+}
+
 pub spec fn area_of(outline: Rect) -> Int {
   (outline.right - outline.left) * (outline.bottom - outline.top)
 }
@@ -159,6 +165,21 @@ pub proof fn bridging_is_resting_on_two(support: Support, outline: Rect, below: 
   }
 }
 
+// The pallet supports all of the bottom layer. Higher up, only the layer just below counts.
+pub spec fn has_counts_of(supports: [List<Support>], stack: [Frozen<Layer>]) -> Bool {
+  supports.size == stack.size and every level, layer in stack {
+    supports[level].size == layer.cartons.size and every index, carton in layer.cartons {
+      supports[level][index].area == area_of(carton.outline)
+        and supports[level][index].supported
+          == if level == 0 {
+            area_of(carton.outline)
+          } else {
+            covered_under(carton.outline, stack[level - 1])
+          }
+    }
+  }
+}
+
 // Each carton has its contacts with the layer just below it, and those on the pallet have none.
 pub spec fn has_contacts_of(supports: [List<Support>], stack: [Frozen<Layer>]) -> Bool {
   supports.size == stack.size and every level, layer in stack {
@@ -174,23 +195,7 @@ pub spec fn has_contacts_of(supports: [List<Support>], stack: [Frozen<Layer>]) -
 
 // Returns the support of each carton of each layer.
 pub fn of_stack(stack: [Frozen<Layer>]) -> List<List<Support>> {
-  claim result.size == stack.size
-  claim every level, layer in stack { result[level].size == layer.cartons.size }
-
-  // The pallet supports all of the bottom layer. Higher up, only the layer just below counts.
-  claim every level, layer in stack {
-    every index, carton in layer.cartons {
-      result[level][index].area == area_of(carton.outline)
-        and result[level][index].supported
-          == if level == 0 {
-            area_of(carton.outline)
-          } else {
-            covered_under(carton.outline, stack[level - 1])
-          }
-    }
-  }
-
-  claim has_contacts_of(result, stack)
+  claim has_counts_of(result, stack) and has_contacts_of(result, stack)
 
   List.filled_by(stack.size, level => {
     stack[level].cartons.map(carton => {
