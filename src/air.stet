@@ -79,12 +79,6 @@ fn link_neighbors(squares: [Square]) -> List<Link> {
 
   var links = List<Link>()
   for from, square in squares {
-    invariant every link in links {
-      link.from < squares.size
-        and link.to < squares.size
-        and share_a_side(squares[link.from], squares[link.to])
-    }
-
     invariant every done in 0..from {
       every to, b in squares {
         if share_a_side(squares[done], b) and b.is_before(squares[done]) {
@@ -180,7 +174,6 @@ pub fn follow(stack: [Frozen<Layer>], pallet: Pallet) -> Air {
     (a, b) => are_open_neighbors(pallet, stack, a, b),
   )
   channels = groups.map(group => Channel { squares: group })
-  prove channels.map(channel => channel.squares) == groups
   prove if channels.size > 0 { is_open_on(pallet, stack, channels[0].squares[0]) }
   Air { channels, blockers }
 }

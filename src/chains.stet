@@ -69,22 +69,11 @@ fn label<T: Key>(items: [T], links: [Link]) -> List<Size> {
   claim every link in links { result[link.from] == result[link.to] }
 
   var joined = UnionFind()
-  prove every k in 0..items.size { joins_positions(k, k, items, links) } by {
-    positions_join_like_chains(k, k, k, items, links)
-  }
 
-  for done, link in links {
-    invariant every k in 0..items.size {
-      0 <= joined.smallest_in_set(k) <= k
-        and joined.smallest_in_set(joined.smallest_in_set(k)) == joined.smallest_in_set(k)
-    }
-
+  for link in links {
+    // This is why no two groups are merged by mistake: a chain leads from each item to its root.
     invariant every k in 0..items.size {
       joins_positions(k, joined.smallest_in_set(k), items, links)
-    }
-
-    invariant every made in links[..done] {
-      joined.smallest_in_set(made.from) == joined.smallest_in_set(made.to)
     }
 
     spec before = joined

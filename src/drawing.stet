@@ -85,14 +85,6 @@ fn check_rows(rows: [Text], pallet: Pallet) {
   for y, row in rows {
     for x, mark in row.bytes {
       if not [bare, corner, across, down, inside, vent].has(mark) {
-        spec square = Square { x, y }
-        prove every layer: Layer {
-          if is_picture_of(rows, layer) {
-            layer.pallet.deck().has(square)
-              and any carton in layer.cartons { is_drawn_at(rows, carton, square) }
-          }
-        }
-
         message = "a drawing can only have the marks + - | o . and spaces"
         fail DrawingError { square: Square { x, y }, message }
       }

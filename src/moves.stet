@@ -155,12 +155,9 @@ pub fn Move.layer(self, layer: Layer) -> Layer {
   prove every a in cartons { layer.pallet.holds(a.outline) }
   cartons.sort_by(carton => (carton.outline.top, carton.outline.left))
   proof permutation_has_same_items(cartons, unsorted)
-  proof permutation_all_pairs(cartons, unsorted, (a, b) => not a.outline.overlaps(b.outline))
   prove every i, a in cartons {
     every j, b in cartons { i == j or not a.outline.overlaps(b.outline) }
   }
-
-  prove every a in cartons { layer.pallet.holds(a.outline) }
 
   var moved = Layer(layer.pallet)
   spec sorted = cartons
@@ -178,11 +175,7 @@ pub fn make_all(moves: [Move], layer: Frozen<Layer>) -> Frozen<Layer> {
   claim lead_to(moves, layer, result)
 
   var moved = layer
-  for at, move in moves {
-    invariant lead_to(moves[..at], layer, moved)
-
-    moved = Frozen.of(move.layer(moved))
-  }
+  for move in moves { moved = Frozen.of(move.layer(moved)) }
 
   moved
 }

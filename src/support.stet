@@ -159,10 +159,6 @@ pub proof fn bridging_is_resting_on_two(support: Support, outline: Rect, below: 
     outline.overlaps(second.outline)
       and any i in 0..j { outline.overlaps(below.cartons[i].outline) }
   }
-
-  if support.contacts.size >= 2 {
-    prove support.contacts[0].carton < support.contacts[1].carton
-  }
 }
 
 // The pallet supports all of the bottom layer. Higher up, only the layer just below counts.

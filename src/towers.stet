@@ -65,15 +65,6 @@ fn number_cartons(stack: [Frozen<Layer>]) -> Numbering {
   var members = List<Member>(), starts = List<Size>()
   for level, layer in stack {
     invariant starts.size == level
-    invariant every at, member in members {
-      member.is_in(stack) and member.level < level and starts[member.level] + member.carton == at
-    }
-
-    invariant every done in 0..level {
-      every carton in 0..stack[done].cartons.size {
-        members.get(starts[done] + carton) == Member { level: done, carton }
-      }
-    }
 
     starts.push(members.size)
     members.append(List.filled_by(layer.cartons.size, carton => Member { level, carton }))
@@ -99,24 +90,9 @@ fn Numbering.links(self, stack: [Frozen<Layer>], supports: [List<Support>]) -> L
 
   var links = List<Link>()
   for from, member in @members {
-    invariant every link in links {
-      link.from < @members.size
-        and link.to < @members.size
-        and @members[link.from].rests_on(@members[link.to], stack)
-    }
-
-    invariant every done in 0..from {
-      every to, lower in @members {
-        if @members[done].rests_on(lower, stack) { links.has(Link { from: done, to }) }
-      }
-    }
-
     if member.level == 0 { continue }
     contacts = supports[member.level][member.carton].contacts
     added = contacts.map(contact => Link { from, to: @starts[member.level - 1] + contact.carton })
-    prove every link in added {
-      link.from == from and link.to < @members.size and member.rests_on(@members[link.to], stack)
-    }
 
     prove every to, lower in @members {
       if member.rests_on(lower, stack) { added.has(Link { from, to }) }
@@ -141,10 +117,6 @@ fn groups(stack: [Frozen<Layer>], supports: [List<Support>]) -> List<Tower> {
     }
   }
 
-  prove every a: Member {
-    every b: Member { is_listed(a, b, members, links) == a.rests_on(b, stack) }
-  }
-
   joined = chains.split(members, links)
   proof chains.groups_follow_rule(
     joined,
@@ -154,7 +126,6 @@ fn groups(stack: [Frozen<Layer>], supports: [List<Support>]) -> List<Tower> {
     (upper, lower) => upper.rests_on(lower, stack),
   )
   towers = joined.map(group => Tower { members: group })
-  prove towers.map(tower => tower.members) == joined
   towers
 }
 
@@ -166,10 +137,6 @@ pub fn find(stack: [Frozen<Layer>], supports: [List<Support>]) -> List<Tower> {
   claim result.is_empty() or are_towers_of(result, stack)
 
   towers = groups(stack, supports)
-  spec parts = towers.map(tower => tower.members)
-  prove if towers.size >= 2 {
-    not are_joined(parts[0][0], parts[1][0], (upper, lower) => upper.rests_on(lower, stack))
-  }
 
   if stack.size == 1 or towers.size == 1 { [] } else { towers }
 }

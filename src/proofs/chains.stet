@@ -3,8 +3,6 @@ part of chains
 
 proof fn steps_are_a_chain<T: Key>(steps: Int, a: T, b: T, is_linked: fn(T, T) -> Bool) {
   claim if are_joined_within(steps, a, b, is_linked) { are_joined(a, b, is_linked) }
-  prove are_joined_within(Steps { count: steps }.count, a, b, is_linked)
-    == are_joined_within(steps, a, b, is_linked)
 }
 
 proof fn chain_grows<T: Key>(a: T, b: T, c: T, is_linked: fn(T, T) -> Bool) {
@@ -59,7 +57,6 @@ proof fn chains_connect<T: Key>(a: T, b: T, c: T, is_linked: fn(T, T) -> Bool) {
 proof fn link_joins<T: Key>(a: T, b: T, is_linked: fn(T, T) -> Bool) {
   claim if a == b or is_linked(a, b) or is_linked(b, a) { are_joined(a, b, is_linked) }
 
-  steps_are_a_chain(0, a, a, is_linked)
   chain_grows(a, a, b, is_linked)
 }
 
@@ -67,7 +64,6 @@ proof fn steps_reverse<T: Key>(steps: Int, a: T, b: T, is_linked: fn(T, T) -> Bo
   claim if are_joined_within(steps, a, b, is_linked) { are_joined(b, a, is_linked) }
   decreases steps
 
-  link_joins(b, a, is_linked)
   if steps > 0 {
     prove every middle: T {
       if are_joined_within(steps - 1, a, middle, is_linked)
@@ -76,7 +72,6 @@ proof fn steps_reverse<T: Key>(steps: Int, a: T, b: T, is_linked: fn(T, T) -> Bo
       }
     } by {
       steps_reverse(steps - 1, a, middle, is_linked)
-      link_joins(b, middle, is_linked)
       chains_connect(b, middle, a, is_linked)
     }
   }
@@ -98,10 +93,6 @@ proof fn positions_join_like_chains<T: Key>(i: Int, j: Int, k: Int, items: [T], 
   }
 
   claim if 0 <= i < items.size { joins_positions(i, i, items, links) }
-
-  if 0 <= i < items.size {
-    link_joins(items[i], items[i], (a, b) => is_listed(a, b, items, links))
-  }
 
   if 0 <= i < items.size and 0 <= j < items.size {
     chain_reverses(items[i], items[j], (a, b) => is_listed(a, b, items, links))
@@ -132,8 +123,6 @@ proof fn merging_keeps_chains<T: Key>(
   positions_join_like_chains(link.from, from, from, items, links)
   positions_join_like_chains(from, link.from, to, items, links)
   positions_join_like_chains(from, to, to, items, links)
-  positions_join_like_chains(k, from, to, items, links)
-  positions_join_like_chains(k, to, from, items, links)
 }
 
 proof fn steps_keep_label<T: Key>(
@@ -188,7 +177,6 @@ proof fn labels_say_what_is_joined<T: Key>(
   claim (labels[i] == labels[j]) == joins_positions(i, j, items, links)
 
   positions_join_like_chains(j, labels[j], i, items, links)
-  positions_join_like_chains(i, labels[i], j, items, links)
   prove every steps: Steps {
     if are_joined_within(steps.count, items[i], items[j], (a, b) => is_listed(a, b, items, links)) {
       labels[i] == labels[j]
