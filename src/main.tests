@@ -3,6 +3,7 @@ import tasks
 import server/scenarios { CommandResult, run_command, start_command, write_file }
 
 const columns: [u8] = embed "../examples/columns.plan"
+const interlocked: [u8] = embed "../examples/interlocked.plan"
 
 fn with_tool(scene: fn()) {
   scenarios.run(main, autostart: false, () => {
@@ -23,6 +24,25 @@ test "only --detail lists what rests on what" with scenarios {
   with_tool(() => {
     expect not run_command("columns.plan").stdout.contains("rests on")
     expect run_command("--detail columns.plan").stdout.count("rests on") == 30
+  })
+}
+
+test "the exit code agrees with the report's last line, with or without --detail" with scenarios {
+  with_tool(() => {
+    options = each("", "--detail")
+    sound = run_command(options, input: interlocked.utf8_lossy())
+    expect sound.exit_code == 0 and sound.stdout.ends_with("\nResult: PASS\n")
+    expect sound.stdout.contains("rests on") == (options == "--detail")
+
+    loose = run_command(options, input: columns.utf8_lossy())
+    expect loose.exit_code == 1 and loose.stdout.ends_with("\nResult: FAIL (separate towers)\n")
+  })
+}
+
+test "an unknown option exits with 2, and prints no report" with scenarios {
+  with_tool(() => {
+    refused = run_command("--details columns.plan")
+    expect refused.exit_code == 2 and refused.stdout == ""
   })
 }
 

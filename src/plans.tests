@@ -51,6 +51,28 @@ test "numbers are checked" {
   expect refusal("pallet 4", "pallet 9223372036854775807").starts_with("line 6, column 7: this row")
 }
 
+test "no word of a declaration is guessed at or ignored" {
+  expect refusal("pallet 4 x 2", each("pallet 4 by 2", "pallet 4 x 2 x 1"))
+    .starts_with("line 1: expected `pallet WIDTH x DEPTH`")
+  expect refusal("support 75%", each("air 75%", "support 75% 80%"))
+    .starts_with("line 2: expected a whole percentage")
+  expect refusal("2 x 2", each("two x 2", "2 by 2", "2 x 2 x 3"))
+    .starts_with("line 3: expected `carton NAME WIDTH x DEPTH`")
+  expect refusal("layer A", each("layer", "layer A turned 180")) == "line 5: expected `layer NAME`"
+  expect refusal("layer A", "layer A,B").starts_with("line 5: a name can't have a comma")
+}
+
+test "no row of a drawing is ignored" {
+  expect refusal("++..\n\n", "++..\n  ..++\n\n")
+    .starts_with("line 5: this drawing is 3 deep, but the pallet is 2 deep")
+  expect refusal("\n\n", "\n\n  ..++\n\n").starts_with("line 9: expected pallet, minimum, carton")
+}
+
+test "the list starts at the first line that's just `stack`" {
+  expect refusal("stack", "stack A").starts_with("line 9: expected pallet, minimum, carton")
+  expect refusal("  A", "A\nstack\nA") == "line 11: no layer called stack is drawn"
+}
+
 test "nothing may be declared twice" {
   expect refusal("stack", "pallet 4 x 2\nstack") == "line 9: the pallet is declared twice"
   expect refusal("stack", "minimum support 1%\nstack") == "line 9: the minimum is declared twice"
@@ -89,6 +111,11 @@ test "moves are made in the order that they're written" {
     == ["row 1, column 1", "row 2, column 2"]
 }
 
+test "a repeat has just that word and one count" {
+  expect refusal("  A", each("layer 2: A", "repeat 2 3: A"))
+    == "line 10: expected a count of 1 or more, as in `repeat 3: A, B`"
+}
+
 test "a mistake in the stacking list is refused" {
   expect refusal("  A", each("repeat 0: A", "repeat -1: A", "repeat: A", "3: A", "repeat x: A"))
     == "line 10: expected a count of 1 or more, as in `repeat 3: A, B`"
@@ -113,4 +140,9 @@ test "a stack of more than a million cartons is refused before it's stacked" {
 test "the limit is on the whole list, and exactly a million cartons are allowed" {
   expect stack_of("A\nrepeat 999999: A").size == 1_000_000
   expect refusal("  A", "A\nrepeat 1000000: A").starts_with("line 11: the stack has more than")
+}
+
+test "the limit counts cartons, and not layers" {
+  pairs = plan.replace("++..", "++++").replace("  A", "repeat 500001: A")
+  expect parse(pairs) fails PlanError { line: some(10), .. }
 }
