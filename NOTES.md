@@ -23,8 +23,10 @@ SPEC.md leaves these open. Each says what the program does today.
    hangs in the air never passes.
 5. Cartons are in the same tower exactly when a chain of cartons, each resting on or under the next,
    joins them.
-6. An air channel is called open only if every layer leaves it clear, and no open one is missed.
-7. A stack never passes with a poorly supported carton, separate towers or no open air channel.
+6. An air channel is called open only if every layer leaves it clear, and no open one is missed. None
+   is split in two, or merged with another.
+7. A stack never passes with a poorly supported carton, separate towers or no open air channel. One
+   with none of those faults always passes.
 
 ## Other rules
 - The pallet fully supports the bottom layer.

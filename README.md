@@ -11,9 +11,11 @@ supported cartons, towers that nothing ties together, and the air channels that 
 It exits with 0 if the stack passes, and with 1 if it has a poorly supported carton, separate towers or
 no open air channel. It exits with 2 if the plan can't be read or has a mistake, which it places by line
 (and in a drawing by column), and with 3 if the report can't be written. A stack of more than a million
-cartons counts as a mistake. Any other code means that there's no verdict: 102 if memory runs out, which
-takes huge drawings or `--detail` on very many layers, 141 if the report's reader goes away (as with
-`| head`), and 101 for a bug in the program.
+cartons counts as a mistake.
+
+Any other code means that there's no verdict. 102 is for running out of memory, unless the system kills
+the program first. That takes huge drawings, or `--detail` on a great many large layers. 141 means that
+the report's reader went away, as with `| head`, and 101 is a bug in the program.
 
 ## Writing a plan
 
@@ -64,17 +66,19 @@ left square. `--detail` draws each layer as it's stacked.
 
 ## What's proved, and what isn't
 
-Proved, for every plan that gets a report:
-- Every carton that's recovered from a drawing has the sides of a declared size.
-- A carton's support is exactly the number of its squares that the layer below covers. It's poor exactly
-  when that's under the minimum, with no rounding.
-- Every square of a channel is left clear by every layer, and every such square is in a channel.
-- A stack never passes with a carton under the minimum, or with no square that's clear all the way up.
-- Turning or mirroring a layer keeps its number of cartons, and moving an outline keeps its sides.
+These are proved for every run that finishes. That the program never crashes or hangs is only tested.
 
-Checked at run time, for each carton that's placed: it's on the pallet, and overlaps no other.
+| Subject | Proved | Where the proof stops: these are only tested |
+|-|-|-|
+| Drawings | A drawing that's accepted is an exact picture of the cartons and holes that were read from it, so no mark is ignored or made up. Each carton has the sides of a declared size. A correct drawing is never refused, and gives just the outlines that were drawn. | Splitting the plan into declarations, drawings and comments, and reading its names and numbers. Placing a mistake. |
+| Turns and mirrors | A move takes each carton, with its size and its holes, to just where it should go. None is lost or added, overlaps another or leaves the pallet. Every stacked layer is a drawn one after some moves, and has only cartons of the declared sizes. | That the layers, their moves and their repeats are the ones that the list names, in its order. The limit of a million cartons. |
+| Support | A carton's support is exactly the number of its squares that the layer below covers. It's poor exactly when that's under the minimum, with no rounding. It rests on just the cartons that it overlaps, by the exact number of squares on each, and bridges exactly when there are two or more. | The percentages and totals in the report. |
+| Towers | None are found exactly when the stack has one layer, or chains of cartons resting on each other join it all. Otherwise each carton is in just one tower, and two share one exactly when such a chain joins them. | The note about an untied top. |
+| Air | A square is in a channel exactly when every layer leaves it clear, and then in just one. Two share a channel exactly when a path of such squares joins them, side to side. Each other square is put down to the lowest layer that blocks it. | Whether a channel is called "through vent holes". |
+| The verdict | A stack passes exactly when it has no carton under the minimum, no separate towers, and a square that's clear all the way up. So none passes with a carton that hangs in the air. The exit code is then 0, and otherwise 1, unless the report can't be written, which gives 3. A plan that's refused gives 2. | Reading the file and the options. All of the report's text, including its order, its drawings and its last line. |
 
-Only tested: reading the plan and its marks, where moved cartons and holes end up, which cartons rest on
-which, bridging, towers, how open squares are grouped into channels, which layer blocks the others, and
-the report's text. Whole reports are compared with those of a separate, plain model on thousands of
-generated plans, and the built program is run on a 1 mm grid and on 100,000 layers.
+The proofs take the claims of Stet's own libraries as given. No rule depends on a check at run time.
+
+For the rest, whole reports are compared with those of a separate, plain model on thousands of generated
+plans, and damaged plans have to be checked or refused with no crash. The built program is run on a 1 mm
+grid and on the tallest stack that's allowed.
