@@ -117,6 +117,17 @@ pub spec fn are_channels_of(channels: [Channel], stack: [Frozen<Layer>], pallet:
   )
 }
 
+// Each square that isn't open has the lowest layer that blocks it.
+pub spec fn are_blockers_of(
+  blockers: Map<Square, Size>,
+  stack: [Frozen<Layer>],
+  pallet: Pallet,
+) -> Bool {
+  every square: Square {
+    blockers.has(square) == (pallet.deck().has(square) and not is_open(stack, square))
+  } and every square, level in blockers { is_lowest_blocker(stack, level, square) }
+}
+
 pub fn follow(stack: [Frozen<Layer>], pallet: Pallet) -> Air {
   // A channel is open only if every layer leaves it clear.
   claim every channel in result.channels {
@@ -135,12 +146,7 @@ pub fn follow(stack: [Frozen<Layer>], pallet: Pallet) -> Air {
   claim are_channels_of(result.channels, stack, pallet)
   claim result.channels.is_empty() == not any square: Square { is_open_on(pallet, stack, square) }
 
-  // Every other square has the lowest layer that blocks it.
-  claim every square: Square {
-    result.blockers.has(square) == (pallet.deck().has(square) and not is_open(stack, square))
-  }
-
-  claim every square, level in result.blockers { is_lowest_blocker(stack, level, square) }
+  claim are_blockers_of(result.blockers, stack, pallet)
 
   var open = List<Square>(), blockers = Map<Square, Size>()
   squares = pallet.deck().squares()

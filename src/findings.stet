@@ -1,5 +1,5 @@
 // Runs every check on a plan's stack, and decides whether it passes.
-import ./air { Air, are_channels_of, is_open }
+import ./air { Air, are_blockers_of, are_channels_of, is_open }
 import ./grid { Pallet, Square }
 import ./layers { Layer }
 import ./plans { Plan }
@@ -84,6 +84,7 @@ pub fn examine(plan: Plan) -> Findings {
   claim has_contacts_of(result.supports, layers_of(plan))
   claim result.towers.is_empty() or are_towers_of(result.towers, layers_of(plan))
   claim are_channels_of(result.air.channels, layers_of(plan), plan.pallet)
+  claim are_blockers_of(result.air.blockers, layers_of(plan), plan.pallet)
 
   stack = plan.stack.map(level => level.layer)
   supports = support.of_stack(stack)

@@ -133,6 +133,22 @@ fn Declarations.add_drawing(edit self, heading: Line, rows: [Line]) {
   @drawings[name] = Drawing { heading, rows }
 }
 
+fn Declarations.read_drawings(self, pallet: Pallet) -> Map<Text, Frozen<Layer>> {
+  // Each name gets the layer that's drawn under it.
+  claim if succeeds {
+    every name, layer in result {
+      layer.is_made_for(pallet, @sizes)
+        and layer.cartons.size > 0
+        and @drawings.get(name) is some(picture)
+        and drawing.is_picture_of(picture.rows.map(row => row.text), layer)
+    }
+  }
+
+  var drawn = Map<Text, Frozen<Layer>>()
+  for name, picture in @drawings { drawn[name] = Frozen.of(picture.read(pallet, @sizes)) }
+  drawn
+}
+
 fn parse_declarations(lines: [Line]) -> Declarations {
   var declared = Declarations {}, next = 0
   while next < lines.size {
@@ -240,15 +256,7 @@ pub fn parse(text: Str) -> Plan {
   pallet = declared.pallet else fail missing("pallet 12 x 10")
   minimum_support = declared.minimum_support else fail missing("minimum support 75%")
 
-  var drawn = Map<Text, Frozen<Layer>>()
-  for name, picture in declared.drawings {
-    invariant every _, layer in drawn {
-      layer.is_made_for(pallet, declared.sizes) and layer.cartons.size > 0
-    }
-
-    drawn[name] = Frozen.of(picture.read(pallet, declared.sizes))
-  }
-
+  drawn = declared.read_drawings(pallet)
   stack_at = heading else fail PlanError { message: "the plan needs a `stack` line and a list" }
   stack = parse_stack(lines[stack_at + 1..], drawn)
   if stack.is_empty() { fail lines[stack_at].error("the stacking list is empty") }
