@@ -64,8 +64,6 @@ fn number_cartons(stack: [Frozen<Layer>]) -> Numbering {
 
   var members = List<Member>(), starts = List<Size>()
   for level, layer in stack {
-    invariant starts.size == level
-
     starts.push(members.size)
     members.append(List.filled_by(layer.cartons.size, carton => Member { level, carton }))
   }
