@@ -68,6 +68,23 @@ test "no row of a drawing is ignored" {
   expect refusal("\n\n", "\n\n  ..++\n\n").starts_with("line 9: expected pallet, minimum, carton")
 }
 
+test "a carton that's drawn over the pallet's edge isn't moved back onto it" {
+  overhanging = """
+    pallet 3 x 4
+    minimum support 75%
+    carton small 2 x 2
+    layer A
+      ++.
+      ++.
+        ++.
+        ++.
+
+    stack
+      A
+    """
+  expect parse(overhanging) fails PlanError { line: some(7), .. }
+}
+
 test "the list starts at the first line that's just `stack`" {
   expect refusal("stack", "stack A").starts_with("line 9: expected pallet, minimum, carton")
   expect refusal("  A", "A\nstack\nA") == "line 11: no layer called stack is drawn"
