@@ -85,6 +85,20 @@ test "a carton that's drawn over the pallet's edge isn't moved back onto it" {
   expect parse(overhanging) fails PlanError { line: some(7), .. }
 }
 
+test "a drawing is read exactly when its rows line up, whatever their indent" {
+  indents = ["", " ", "  ", "    ", "\t", "\t\t", " \t", "\t "]
+  (top, middle, bottom) = (indents[each(0..8)], indents[each(0..8)], indents[each(0..8)])
+  text = "pallet 3 x 3\nminimum support 75%\ncarton c 3 x 3\nlayer A\n"
+    + "{top}+-+\n{middle}|o|\n{bottom}+-+\n\nstack\nA"
+  if middle != top {
+    expect parse(text) fails PlanError { line: some(6), .. }
+  } else if bottom != top {
+    expect parse(text) fails PlanError { line: some(7), .. }
+  } else {
+    expect drawing.draw(parse(text).stack[0].layer) == ["+-+", "|o|", "+-+"]
+  }
+}
+
 test "the list starts at the first line that's just `stack`" {
   expect refusal("stack", "stack A").starts_with("line 9: expected pallet, minimum, carton")
   expect refusal("  A", "A\nstack\nA") == "line 11: no layer called stack is drawn"
