@@ -44,7 +44,7 @@ Sizes are width x depth, in grid squares. Declare as many cartons and draw as ma
 **In a drawing, each character is one square.** Each carton has its own outline of `+`, `-` and `|`, drawn
 on its outermost squares, so neighbors don't share lines. It has to match a declared size, either way
 round. `o` is a vent hole through the carton, anywhere but on a corner, and `.` is a square with no
-carton. A drawing covers the whole pallet, and ends at a blank line.
+carton. A drawing covers the whole pallet, and ends at a blank line. Its rows all have the same indent.
 
 **The stacking list** comes last, and goes from the bottom up. Put layers on separate lines, or commas
 between them. `repeat N:` stacks the rest of its line N times. After a layer's name, write any of
@@ -70,7 +70,7 @@ These are proved for every run that finishes. That the program never crashes or 
 
 | Subject | Proved | Where the proof stops: these are only tested |
 |-|-|-|
-| Drawings | A drawing that's accepted is an exact picture of the cartons and holes that were read from it, so no mark is ignored or made up. Each carton has the sides of a declared size. A correct drawing is never refused, and gives just the outlines that were drawn. | Splitting the plan into declarations, drawings and comments, and reading its names and numbers. Placing a mistake. |
+| Drawings | A drawing that's accepted is an exact picture of the cartons and holes that were read from it, so no mark is ignored or made up. Each carton has the sides of a declared size. A correct drawing with a carton in it is never refused, and gives just the outlines that were drawn. | Splitting the plan into declarations, drawings and comments, and reading its names and numbers. Placing a mistake. |
 | Turns and mirrors | A move takes each carton, with its size and its holes, to just where it should go. None is lost or added, overlaps another or leaves the pallet. Each layer that the list gives is a drawn one after some moves. Every carton that's stacked has a declared size. | That the stack has the layers, moves and repeats that the list names, in its order. The limit of a million cartons. |
 | Support | A carton's support is exactly the number of its squares that the layer below covers. It's poor exactly when that's under the minimum, with no rounding. It rests on just the cartons that it overlaps, by the exact number of squares on each, and bridges exactly when there are two or more. | The percentages and totals in the report. |
 | Towers | None are found exactly when the stack has one layer, or chains of cartons resting on each other join it all. Otherwise each carton is in just one tower, and two share one exactly when such a chain joins them. | The note about an untied top. |

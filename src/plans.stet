@@ -26,8 +26,8 @@ pub fn PlanError.describe(self) -> Text {
   "line {line}, column {column}: {@message}"
 }
 
-// `text` has no comment, and no space at either end.
-data Line { number: Int, indent: Int, text: Text }
+// `text` has no comment, and no space at either end. `indent` is the space that came before it.
+data Line { number: Int, indent: Text, text: Text }
 
 fn Line.error(self, message: Str) -> PlanError { PlanError { line: @number, message } }
 
@@ -37,7 +37,7 @@ fn split_lines(text: Str) -> List<Line> {
   for index, whole in text.trim_prefix("\u{feff}").lines() {
     (content, comment) = whole.cut('#')
     if content.is_blank() and comment is not none { continue }
-    indent = content.size - content.trim_start().size
+    indent = content[..content.size - content.trim_start().size]
     lines.push(Line { number: index + 1, indent, text: content.trim() })
   }
 
@@ -82,12 +82,27 @@ fn parse_size(line: Line) -> CartonSize {
 
 data Drawing { heading: Line, rows: List<Line> }
 
+spec fn Drawing.is_lined_up(self) -> Bool {
+  every row in @rows { row.indent == @rows[0].indent }
+}
+
 fn Drawing.read(self, pallet: Pallet, sizes: [CartonSize]) -> Layer {
   claim if succeeds {
     result.is_made_for(pallet, sizes) and result.cartons.size > 0
   }
 
-  claim if succeeds { drawing.is_picture_of(@rows.map(row => row.text), result) }
+  claim if succeeds {
+    @is_lined_up() and drawing.is_picture_of(@rows.map(row => row.text), result)
+  }
+
+  // A correct drawing with a carton in it is never refused.
+  claim every meant: Layer {
+    if drawing.is_meant(meant, @rows.map(row => row.text), pallet, sizes)
+        and meant.cartons.size > 0
+        and @is_lined_up() {
+      succeeds
+    }
+  }
 
   if @rows.size != pallet.depth {
     fail @heading.error(
@@ -96,9 +111,19 @@ fn Drawing.read(self, pallet: Pallet, sizes: [CartonSize]) -> Layer {
     )
   }
 
+  if @rows.first_where(row => row.indent != @rows[0].indent) is some(shifted) {
+    fail shifted.error(
+      "this row isn't indented just like the drawing's first row. Draw '.' where there's no carton"
+    )
+  }
+
   layer = drawing.read(@rows.map(row => row.text), pallet, sizes) catch e {
     row = @rows[e.square.y]
-    fail PlanError { line: row.number, column: row.indent + e.square.x + 1, message: e.message }
+    fail PlanError {
+      line: row.number,
+      column: row.indent.size + e.square.x + 1,
+      message: e.message,
+    }
   }
 
   if layer.cartons.is_empty() { fail @heading.error("this layer has no cartons") }
