@@ -30,6 +30,10 @@ test "comments, Windows line endings and a byte order mark change nothing" {
   expect parse(plan.replace("++..\n", "++..  # a row\n# a comment\n")) == parse(plan)
 }
 
+test "a comment that ends in a lone CR doesn't swallow the next layer" {
+  expect refusal("  A", "A  # the base\rA turned 180").starts_with("line 10: a line has to end")
+}
+
 test "a mistake in a drawing is placed by its line and column in the file" {
   expect refusal("++..\n\n", "# a comment\n  ++.x\n\n")
     == "line 8, column 6: a drawing can only have the marks + - | o . and spaces"
