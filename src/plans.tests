@@ -34,6 +34,18 @@ test "a comment that ends in a lone CR doesn't swallow the next layer" {
   expect refusal("  A", "A  # the base\rA turned 180").starts_with("line 10: a line has to end")
 }
 
+// These are all of the other characters at which Unicode starts a new line.
+test "wherever two lines are split in another way, the plan is refused there" {
+  line_break = each("\r", "\u{b}", "\u{c}", "\u{85}", "\u{2028}", "\u{2029}")
+  comment = each("", "  # a comment")
+  lines = (plan + "\nA\n# a comment\nA").lines()
+  at = each(1..lines.size)
+  if lines[at - 1].is_empty() or lines[at].is_empty() { return }
+
+  text = lines[..at].join("\n") + comment + line_break + lines[at..].join("\n")
+  expect refusal(plan, text) == "line {at}: a line has to end with LF or CR LF"
+}
+
 test "a mistake in a drawing is placed by its line and column in the file" {
   expect refusal("++..\n\n", "# a comment\n  ++.x\n\n")
     == "line 8, column 6: a drawing can only have the marks + - | o . and spaces"
