@@ -38,5 +38,6 @@ SPEC.md leaves these open. Each says what the program does today.
 - Every drawing is checked, even if it isn't stacked, and needs at least one carton.
 - A name is one word, with no comma, colon or control character. Capitals matter, and `#` starts a
   comment anywhere.
+- Lines end with LF or CR LF. Any other kind of line break inside a line is refused, even in a comment.
 - Only the first mistake that's found in a plan is reported.
 - Open squares are one channel if they share a side. It's "through vent holes" if any part of it is.

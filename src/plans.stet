@@ -31,10 +31,19 @@ data Line { number: Int, indent: Text, text: Text }
 
 fn Line.error(self, message: Str) -> PlanError { PlanError { line: @number, message } }
 
+// An editor may start a new line at any of these, though `lines` doesn't.
+fn is_line_break(c: Char) -> Bool {
+  c is '\r' | '\u{b}' | '\u{c}' | '\u{85}' | '\u{2028}' | '\u{2029}'
+}
+
 // Blank lines are kept, since they end drawings. Lines that only hold a comment aren't.
 fn split_lines(text: Str) -> List<Line> {
   var lines = List<Line>()
   for index, whole in text.trim_prefix("\u{feff}").lines() {
+    if whole.trim().chars.any(is_line_break) {
+      fail PlanError { line: index + 1, message: "a line has to end with LF or CR LF" }
+    }
+
     (content, comment) = whole.cut('#')
     if content.is_blank() and comment is not none { continue }
     indent = content[..content.size - content.trim_start().size]
