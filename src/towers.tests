@@ -41,3 +41,7 @@ test "columns on an interlocked base are untied at the top" {
   expect untied([two, three, ["++....", "++...."]]) is none
   expect untied([three]) is none
 }
+
+test "one carton on top of one column doesn't tie the columns" {
+  expect untied([two, three, three, three, ["++....", "++...."]]) == 2
+}
