@@ -139,9 +139,28 @@ pub fn find(stack: [Frozen<Layer>], supports: [List<Support>]) -> List<Tower> {
   if stack.size == 1 or towers.size == 1 { [] } else { towers }
 }
 
+// No carton in these layers rests on two others.
+spec fn has_no_ties(supports: [List<Support>]) -> Bool {
+  every layer in supports {
+    every support in layer { support.contacts.size < 2 }
+  }
+}
+
 // If no carton of the top layer bridges, returns how many layers lie under those that don't.
 // Such layers can be joined at their base, and still lean apart at the top.
 pub fn untied_above(supports: [List<Support>]) -> Int? {
+  // There's a note exactly when cartons are stacked side by side, and none there or higher is a
+  // tie.
+  claim (result is not none)
+    == any level in 1..supports.size { supports[level].size > 1 and has_no_ties(supports[level..]) }
+
+  // It names the highest layer with a tie, or else the bottom one.
+  claim if result is some(count) {
+    1 <= count < supports.size
+      and has_no_ties(supports[count..])
+      and (count == 1 or not has_no_ties(supports[count - 1..]))
+  }
+
   top = try supports.last()
   last_tie = supports.find_last_where(layer => layer.any(support => support.is_bridging())) else 0
   if top.size > 1 and last_tie + 1 < supports.size { last_tie + 1 } else { none }
