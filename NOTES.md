@@ -4,7 +4,10 @@
 SPEC.md leaves these open. Each says what the program does today.
 
 - **Are columns that stand on an interlocked base towers?** No: the base joins them. Nothing holds
-  their tops, though, so the report notes them without failing the stack.
+  their tops, though, so the report has a note, without failing the stack, if any layer above the last
+  one with a bridging carton has two or more cartons. So one bridging carton in the top layer removes
+  the note, even if it leaves other columns free. The alternative is to note or fail each free column
+  over some height, which the packhouse would have to give.
 - **How much air is enough?** The packhouse gives no minimum, so a stack fails for air only if no
   channel at all is open. A strip of pallet that no layer covers counts as a channel, even at the edge.
 - **Does a vent hole give support?** Yes. A square with a hole is still part of its carton, both for

@@ -222,7 +222,8 @@ fn Expected.add_towers(edit self, height: Int, pieces: [Piece]) {
   @lines.push("Towers: none")
   var tied = height
   while tied > 1 and not pieces.any(p => p.level == tied - 1 and p.bridges(pieces)) { tied -= 1 }
-  if tied < height and pieces.count(piece => piece.level == height - 1) > 1 {
+  loose = pieces.filter(piece => piece.level >= tied)
+  if loose.any(piece => loose.count(other => other.level == piece.level) > 1) {
     @lines.push("note: no carton above layer {tied} bridges, so the top isn't tied")
   }
 }

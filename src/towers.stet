@@ -146,8 +146,8 @@ spec fn has_no_ties(supports: [List<Support>]) -> Bool {
   }
 }
 
-// If no carton of the top layer bridges, returns how many layers lie under those that don't.
-// Such layers can be joined at their base, and still lean apart at the top.
+// Cartons that stand side by side above the last bridging layer are joined at their base, and can
+// still lean apart at the top. If there are any, returns that layer's number, counting from 1.
 pub fn untied_above(supports: [List<Support>]) -> Int? {
   // There's a note exactly when cartons are stacked side by side, and none there or higher is a
   // tie.
@@ -161,7 +161,7 @@ pub fn untied_above(supports: [List<Support>]) -> Int? {
       and (count == 1 or not has_no_ties(supports[count - 1..]))
   }
 
-  top = try supports.last()
   last_tie = supports.find_last_where(layer => layer.any(support => support.is_bridging())) else 0
-  if top.size > 1 and last_tie + 1 < supports.size { last_tie + 1 } else { none }
+  last_wide = try supports.find_last_where(layer => layer.size > 1)
+  if last_wide > last_tie { last_tie + 1 } else { none }
 }
