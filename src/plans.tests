@@ -1,3 +1,5 @@
+import tasks
+
 const plan = """
   pallet 4 x 2
   minimum support 75%
@@ -192,4 +194,23 @@ test "the limit is on the whole list, and exactly a million cartons are allowed"
 test "the limit counts cartons, and not layers" {
   pairs = plan.replace("++..", "++++").replace("  A", "repeat 500001: A")
   expect parse(pairs) fails PlanError { line: some(10), .. }
+}
+
+// A plan with one carton, which is nearly all holes and nearly fills a square pallet.
+fn plan_of_side(side: Int, list: Str) -> Text {
+  end = "+{"-".repeat(side - 3)}+.\n"
+  middle = "|{"o".repeat(side - 3)}|.\n"
+  "pallet {side} x {side}\nminimum support 1%\ncarton c {side - 1} x {side - 1}\nlayer A\n"
+    + "{end}{middle.repeat(side - 3)}{end}{".".repeat(side)}\n\nstack\n{list}"
+}
+
+// Reads the list in a small part of the memory that a copy of each layer would take.
+fn height_of(list: Str) -> Int {
+  tasks.isolated(limits: tasks.Limits { cpu: :total(2s), memory: 8 << 20 }, () => {
+    parse(plan_of_side(40, list)).stack.size
+  })
+}
+
+test "a list that's written out in full doesn't use up the memory" {
+  expect height_of("A\nA turned 180\n".repeat(200)) == 400
 }
