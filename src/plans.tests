@@ -1,3 +1,4 @@
+import random
 import tasks
 
 const plan = """
@@ -213,4 +214,14 @@ fn height_of(list: Str) -> Int {
 
 test "a list that's written out in full doesn't use up the memory" {
   expect height_of("A\nA turned 180\n".repeat(200)) == 400
+}
+
+test "nor does any other list, however its moves are spelled and its lines are split" (seed: u64) {
+  var rng = random.new(seed), list = "A"
+  for _ in 1..300 {
+    list.add(if rng.below(2) == 0 { ", A" } else { "\nA" })
+    for _ in 0..rng.below(8) { list.add(" {Move.all[rng.below(Move.all.size)].words}") }
+  }
+
+  expect height_of(list) == 300
 }
