@@ -11,38 +11,87 @@ pub table Move      | words: Str            | swaps_sides: Bool {
   mirror_front_back | "mirrored front-back" | false
 }
 
-pub fn Move.fits(self, pallet: Pallet) -> Bool { not @swaps_sides or pallet.width == pallet.depth }
+pub fn Move.fits(self, pallet: Pallet) -> Bool {
+  claim result == (pallet.width == pallet.depth or self is not (:turn_90 | :turn_270))
+
+  not @swaps_sides or pallet.width == pallet.depth
+}
 
 // Where a square's center is from the middle of the pallet, in half squares.
-spec fn from_middle(square: Square, pallet: Pallet) -> (Int, Int) {
-  (2 * square.x + 1 - pallet.width, 2 * square.y + 1 - pallet.depth)
+spec data Offset { right: Int, down: Int }
+
+spec fn from_middle(square: Square, pallet: Pallet) -> Offset {
+  Offset { right: 2 * square.x + 1 - pallet.width, down: 2 * square.y + 1 - pallet.depth }
 }
 
-pub spec fn Move.takes(self, from: Square, to: Square, pallet: Pallet) -> Bool {
-  (right, down) = from_middle(from, pallet)
-  from_middle(to, pallet) == match self {
-    :turn_90 => (-down, right)
-    :turn_180 => (-right, -down)
-    :turn_270 => (down, -right)
-    :mirror_left_right => (-right, down)
-    :mirror_front_back => (right, -down)
+// Where the moves take a square, if they're made in order.
+spec fn after_moves(moves: [Move], start: Offset) -> Offset {
+  last = moves.last() else return start
+  Offset { right, down } = after_moves(moves[..moves.size - 1], start)
+  match last {
+    :turn_90 => Offset { right: -down, down: right }
+    :turn_180 => Offset { right: -right, down: -down }
+    :turn_270 => Offset { right: down, down: -right }
+    :mirror_left_right => Offset { right: -right, down }
+    :mirror_front_back => Offset { right, down: -down }
   }
 }
 
-spec fn Move.takes_outline(self, from: Rect, to: Rect, pallet: Pallet) -> Bool {
-  (left, right) = (pallet.width - from.right, pallet.width - from.left)
-  (top, bottom) = (pallet.depth - from.bottom, pallet.depth - from.top)
-  (to.left, to.right, to.top, to.bottom) == match self {
-    :turn_90 => (top, bottom, from.left, from.right)
-    :turn_180 => (left, right, top, bottom)
-    :turn_270 => (from.top, from.bottom, left, right)
-    :mirror_left_right => (left, right, from.top, from.bottom)
-    :mirror_front_back => (from.left, from.right, top, bottom)
-  }
+// Any moves leave a layer in one of eight orientations. Its rows are swapped with its columns
+// first, and then it's flipped.
+pub data Orientation { swaps_sides: Bool = false, flips_x: Bool = false, flips_y: Bool = false }
+
+spec fn Orientation.place(self, start: Offset) -> Offset {
+  (right, down) = if @swaps_sides { (start.down, start.right) } else { (start.right, start.down) }
+  Offset { right: if @flips_x { -right } else { right }, down: if @flips_y { -down } else { down } }
 }
 
-// The carton keeps its size, and each of its squares and holes goes where the move takes it.
-pub spec fn Move.takes_carton(self, from: Carton, to: Carton, pallet: Pallet) -> Bool {
+spec fn Orientation.is_result_of(self, moves: [Move]) -> Bool {
+  every start: Offset { @place(start) == after_moves(moves, start) }
+}
+
+pub fn Orientation.fits(self, pallet: Pallet) -> Bool {
+  not @swaps_sides or pallet.width == pallet.depth
+}
+
+fn Orientation.then(self, move: Move) -> Orientation {
+  (flips_x, flips_y) = match move {
+    :turn_90 => (not @flips_y, @flips_x)
+    :turn_180 => (not @flips_x, not @flips_y)
+    :turn_270 => (@flips_y, not @flips_x)
+    :mirror_left_right => (not @flips_x, @flips_y)
+    :mirror_front_back => (@flips_x, not @flips_y)
+  }
+
+  Orientation { swaps_sides: @swaps_sides != move.swaps_sides, flips_x, flips_y }
+}
+
+pub fn Orientation.after(moves: [Move]) -> Orientation {
+  claim result.is_result_of(moves)
+  claim every pallet: Pallet {
+    if moves.all(move => move.fits(pallet)) { result.fits(pallet) }
+  }
+
+  var orientation = Orientation {}
+  for move in moves { orientation = orientation.then(move) }
+  orientation
+}
+
+spec fn Orientation.takes(self, from: Square, to: Square, pallet: Pallet) -> Bool {
+  from_middle(to, pallet) == @place(from_middle(from, pallet))
+}
+
+spec fn Orientation.takes_outline(self, from: Rect, to: Rect, pallet: Pallet) -> Bool {
+  (left, right) = if @swaps_sides { (from.top, from.bottom) } else { (from.left, from.right) }
+  (top, bottom) = if @swaps_sides { (from.left, from.right) } else { (from.top, from.bottom) }
+  (to.left, to.right)
+      == if @flips_x { (pallet.width - right, pallet.width - left) } else { (left, right) }
+    and (to.top, to.bottom)
+      == if @flips_y { (pallet.depth - bottom, pallet.depth - top) } else { (top, bottom) }
+}
+
+// The carton keeps its size, and each of its squares and holes goes where the orientation takes it.
+spec fn Orientation.takes_carton(self, from: Carton, to: Carton, pallet: Pallet) -> Bool {
   to.size == from.size and every a: Square {
     every b: Square {
       if @takes(a, b, pallet) {
@@ -53,8 +102,9 @@ pub spec fn Move.takes_carton(self, from: Carton, to: Carton, pallet: Pallet) ->
 }
 
 // No carton is lost, and none appears.
-pub spec fn Move.takes_layer(self, from: Layer, to: Layer) -> Bool {
-  to.pallet == from.pallet
+pub spec fn Orientation.takes_layer(self, from: Layer, to: Layer) -> Bool {
+  @fits(from.pallet)
+    and to.pallet == from.pallet
     and to.cartons.size == from.cartons.size
     and every before in from.cartons {
       any after in to.cartons { @takes_carton(before, after, from.pallet) }
@@ -77,39 +127,34 @@ pub spec fn lead_to(moves: [Move], from: Layer, to: Layer) -> Bool {
     }
   }
 
-  last = moves.last() else return identical(from, to)
-  any before: Layer {
-    lead_to(moves[..moves.size - 1], from, before) and last.takes_layer(before, to)
+  any orientation: Orientation {
+    orientation.is_result_of(moves) and orientation.takes_layer(from, to)
   }
 }
 
-fn Move.square(self, square: Square, pallet: Pallet) -> Square {
+fn Orientation.square(self, square: Square, pallet: Pallet) -> Square {
   claim if @fits(pallet) { @takes(square, result, pallet) }
 
-  from_right = pallet.width - 1 - square.x
-  from_bottom = pallet.depth - 1 - square.y
-  match self {
-    :turn_90 => Square { x: from_bottom, y: square.x }
-    :turn_180 => Square { x: from_right, y: from_bottom }
-    :turn_270 => Square { x: square.y, y: from_right }
-    :mirror_left_right => Square { x: from_right, y: square.y }
-    :mirror_front_back => Square { x: square.x, y: from_bottom }
+  (x, y) = if @swaps_sides { (square.y, square.x) } else { (square.x, square.y) }
+  Square {
+    x: if @flips_x { pallet.width - 1 - x } else { x },
+    y: if @flips_y { pallet.depth - 1 - y } else { y },
   }
 }
 
 // So what was apart before a move is apart after it, and what was on the pallet stays on it.
 pub proof fn squares_stay_apart_and_on_the_pallet(
-  move: Move,
+  orientation: Orientation,
   a: Square,
   b: Square,
   pallet: Pallet,
 ) {
-  require move.fits(pallet)
-  claim (move.square(a, pallet) == move.square(b, pallet)) == (a == b)
-  claim pallet.deck().has(move.square(a, pallet)) == pallet.deck().has(a)
+  require orientation.fits(pallet)
+  claim (orientation.square(a, pallet) == orientation.square(b, pallet)) == (a == b)
+  claim pallet.deck().has(orientation.square(a, pallet)) == pallet.deck().has(a)
 }
 
-fn Move.outline(self, outline: Rect, pallet: Pallet) -> Rect {
+fn Orientation.outline(self, outline: Rect, pallet: Pallet) -> Rect {
   // The outline goes just where its squares go, and keeps its sides.
   claim every square: Square {
     if @square(square, pallet) returns moved { result.has(moved) == outline.has(square) }
@@ -132,7 +177,7 @@ fn Move.outline(self, outline: Rect, pallet: Pallet) -> Rect {
   }
 }
 
-fn Move.carton(self, carton: Carton, pallet: Pallet) -> Carton {
+fn Orientation.carton(self, carton: Carton, pallet: Pallet) -> Carton {
   claim if @fits(pallet) { @takes_carton(carton, result, pallet) }
   claim if @fits(pallet) { @takes_outline(carton.outline, result.outline, pallet) }
 
@@ -141,7 +186,7 @@ fn Move.carton(self, carton: Carton, pallet: Pallet) -> Carton {
 }
 
 // The cartons of the result are in reading order, like those of a drawing.
-pub fn Move.layer(self, layer: Layer) -> Layer {
+pub fn Orientation.layer(self, layer: Layer) -> Layer {
   require @fits(layer.pallet)
   claim result.cartons.size == layer.cartons.size
   claim @takes_layer(layer, result)
@@ -174,8 +219,6 @@ pub fn make_all(moves: [Move], layer: Frozen<Layer>) -> Frozen<Layer> {
   require moves.all(move => move.fits(layer.pallet))
   claim lead_to(moves, layer, result)
 
-  var moved = layer
-  for move in moves { moved = Frozen.of(move.layer(moved)) }
-
-  moved
+  orientation = Orientation.after(moves)
+  if orientation == Orientation {} { layer } else { Frozen.of(orientation.layer(layer)) }
 }
