@@ -39,7 +39,7 @@ spec fn after_moves(moves: [Move], start: Offset) -> Offset {
 
 // Any moves leave a layer in one of eight orientations. Its rows are swapped with its columns
 // first, and then it's flipped.
-pub data Orientation { swaps_sides: Bool = false, flips_x: Bool = false, flips_y: Bool = false }
+data Orientation { swaps_sides: Bool = false, flips_x: Bool = false, flips_y: Bool = false }
 
 spec fn Orientation.place(self, start: Offset) -> Offset {
   (right, down) = if @swaps_sides { (start.down, start.right) } else { (start.right, start.down) }
@@ -50,7 +50,7 @@ spec fn Orientation.is_result_of(self, moves: [Move]) -> Bool {
   every start: Offset { @place(start) == after_moves(moves, start) }
 }
 
-pub fn Orientation.fits(self, pallet: Pallet) -> Bool {
+fn Orientation.fits(self, pallet: Pallet) -> Bool {
   not @swaps_sides or pallet.width == pallet.depth
 }
 
@@ -66,7 +66,7 @@ fn Orientation.then(self, move: Move) -> Orientation {
   Orientation { swaps_sides: @swaps_sides != move.swaps_sides, flips_x, flips_y }
 }
 
-pub fn Orientation.after(moves: [Move]) -> Orientation {
+fn Orientation.after(moves: [Move]) -> Orientation {
   claim result.is_result_of(moves)
   claim every pallet: Pallet {
     if moves.all(move => move.fits(pallet)) { result.fits(pallet) }
@@ -102,7 +102,7 @@ spec fn Orientation.takes_carton(self, from: Carton, to: Carton, pallet: Pallet)
 }
 
 // No carton is lost, and none appears.
-pub spec fn Orientation.takes_layer(self, from: Layer, to: Layer) -> Bool {
+spec fn Orientation.takes_layer(self, from: Layer, to: Layer) -> Bool {
   @fits(from.pallet)
     and to.pallet == from.pallet
     and to.cartons.size == from.cartons.size
@@ -186,7 +186,7 @@ fn Orientation.carton(self, carton: Carton, pallet: Pallet) -> Carton {
 }
 
 // The cartons of the result are in reading order, like those of a drawing.
-pub fn Orientation.layer(self, layer: Layer) -> Layer {
+fn Orientation.layer(self, layer: Layer) -> Layer {
   require @fits(layer.pallet)
   claim result.cartons.size == layer.cartons.size
   claim @takes_layer(layer, result)
@@ -215,10 +215,25 @@ pub fn Orientation.layer(self, layer: Layer) -> Layer {
   moved
 }
 
-pub fn make_all(moves: [Move], layer: Frozen<Layer>) -> Frozen<Layer> {
-  require moves.all(move => move.fits(layer.pallet))
-  claim lead_to(moves, layer, result)
+// The drawn layers by name, and each orientation of them that has been asked for. However long a
+// stacking list is, it then takes at most eight copies of a drawing.
+pub type Patterns {
+  pub readonly drawn: Map<Text, Frozen<Layer>>,
+  moved: Map<(Text, Orientation), Frozen<Layer>> = Map(),
+}
+  claim every key, layer in @moved {
+    @drawn.get(key.0) is some(original) and key.1.takes_layer(original, layer)
+  }
 
+pub fn Patterns.new(take drawn: Map<Text, Frozen<Layer>>) -> Patterns { Patterns { drawn } }
+
+// Returns the named layer after the moves.
+pub fn Patterns.make(edit self, name: Text, moves: [Move]) -> Frozen<Layer> {
+  proved require @drawn.get(name) is some(layer) and moves.all(move => move.fits(layer.pallet))
+  claim identical(@drawn, old @drawn) and lead_to(moves, @drawn[name], result)
+
+  original = @drawn[name]
   orientation = Orientation.after(moves)
-  if orientation == Orientation {} { layer } else { Frozen.of(orientation.layer(layer)) }
+  if orientation == Orientation {} { return original }
+  @moved.get_or_insert_by((name, orientation), () => Frozen.of(orientation.layer(original)))
 }

@@ -2,7 +2,7 @@
 import ./drawing
 import ./grid { Length, Pallet }
 import ./layers { CartonSize, Layer, Side, find_size }
-import ./moves { Move }
+import ./moves { Move, Patterns }
 import ./support { Percent }
 
 // No real pallet comes near this. It stops a mistyped repeat from using up the machine's memory.
@@ -231,14 +231,15 @@ spec fn comes_from(layer: Layer, drawn: Map<Text, Frozen<Layer>>) -> Bool {
 }
 
 // Reads a layer's name and then its moves, which are made in the order that they're written.
-fn parse_level(line: Line, entry: Str, drawn: Map<Text, Frozen<Layer>>) -> Level {
-  claim if succeeds { comes_from(result.layer, drawn) }
+fn parse_level(line: Line, entry: Str, edit patterns: Patterns) -> Level {
+  claim identical(patterns.drawn, old patterns.drawn)
+  claim if succeeds { comes_from(result.layer, patterns.drawn) }
 
   words = entry.words().list()
   name = words.first() else fail line.error("expected a layer's name")
-  layer = drawn.get(name) else fail line.error("no layer called {name} is drawn")
+  layer = patterns.drawn.get(name) else fail line.error("no layer called {name} is drawn")
   written = words[1..].chunks(2).map(pair => parse_move(line, pair.join(" "), layer.pallet))
-  Level { label: words.join(" "), layer: moves.make_all(written, layer) }
+  Level { label: words.join(" "), layer: patterns.make(name, written) }
 }
 
 // Splits `repeat 3: A, B` into its count and its layers. A line with no colon is stacked once.
@@ -256,11 +257,11 @@ fn parse_stack(lines: [Line], drawn: Map<Text, Frozen<Layer>>) -> List<Level> {
     every level in result { comes_from(level.layer, drawn) }
   }
 
-  var stack = List<Level>(), cartons: i128 = 0
+  var stack = List<Level>(), cartons: i128 = 0, patterns = Patterns(drawn)
   for line in lines {
     if line.text.is_empty() { continue }
     (count, entries) = parse_repeat(line)
-    levels = entries.split(',').list().map(entry => parse_level(line, entry, drawn))
+    levels = entries.split(',').list().map(entry => parse_level(line, entry, edit patterns))
     cartons += i128(count) * levels.sum(level => level.layer.cartons.size)
     if cartons > max_cartons {
       fail line.error("the stack has more than {max_cartons} cartons, which is too many to check")
