@@ -205,6 +205,11 @@ fn plan_of_side(side: Int, list: Str) -> Text {
     + "{end}{middle.repeat(side - 3)}{end}{".".repeat(side)}\n\nstack\n{list}"
 }
 
+test "a mistyped repeat on a fine grid is refused" {
+  expect refusal(plan, plan_of_side(100, "repeat 1000000: A"))
+    == "line 107: the stack's layers have more than 200000000 squares, which is too many to check"
+}
+
 // Reads the list in a small part of the memory that a copy of each layer would take.
 fn height_of(list: Str) -> Int {
   tasks.isolated(limits: tasks.Limits { cpu: :total(2s), memory: 8 << 20 }, () => {
