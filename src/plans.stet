@@ -285,6 +285,12 @@ pub fn parse(text: Str) -> Plan {
     }
   }
 
+  // However a repeat is mistyped, there's a limit to the cartons and the squares to check.
+  claim if succeeds {
+    result.stack.sum(level => level.layer.cartons.size) <= 1_000_000
+      and result.stack.size * result.pallet.width * result.pallet.depth <= 200_000_000
+  }
+
   lines = split_lines(text)
   heading = lines.find_where(line => line.text == "stack")
   declared = parse_declarations(lines[..heading else lines.size])
