@@ -14,8 +14,10 @@ SPEC.md leaves these open. Each says what the program does today.
   the carton that rests and for the one below.
 - **Can cartons overhang the pallet?** No: a drawing is exactly the pallet's size. So a layer can take
   a quarter turn only on a square pallet.
-- **How large can a stack be?** One of more than 1,000,000 cartons is refused, since it can only be a
-  mistyped repeat, and checking it could use up the machine's memory. Only memory limits a drawing.
+- **How large can a stack be?** One of more than 1,000,000 cartons is refused, and so is one whose
+  layers come to more than 200,000,000 squares, which is 166 layers of a 1200 x 1000 grid. Such a stack
+  can only be a mistyped repeat, and checking it could take hours or use up the machine's memory. The
+  alternative is one limit on layers, such as 1,000, which would catch smaller slips too.
 
 ## Rules that must always hold
 1. Every outline that I draw is counted as one carton of a size that I declared, or my plan is refused.

@@ -11,7 +11,8 @@ supported cartons, towers that nothing ties together, and the air channels that 
 It exits with 0 if the stack passes, and with 1 if it has a poorly supported carton, separate towers or
 no open air channel. It exits with 2 if the plan can't be read or has a mistake, which it places by line
 (and in a drawing by column), and with 3 if the report can't be written. A stack of more than a million
-cartons counts as a mistake.
+cartons counts as a mistake, and so does one of more than 200 million squares (the pallet's squares times
+the layers).
 
 Any other code means that there's no verdict. 102 is for running out of memory, unless the system kills
 the program first. That takes huge drawings, or `--detail` on a great many large layers. 141 means that
@@ -71,7 +72,8 @@ These are proved for every run that finishes. That the program never crashes or 
 | Subject | Proved | Where the proof stops: these are only tested |
 |-|-|-|
 | Drawings | A drawing that's accepted is an exact picture of the cartons and holes that were read from it, so no mark is ignored or made up. Each carton has the sides of a declared size. A correct drawing with a carton in it is never refused, and gives just the outlines that were drawn. | Splitting the plan into declarations, drawings and comments, and reading its names and numbers. Placing a mistake. |
-| Turns and mirrors | A move takes each carton, with its size and its holes, to just where it should go. None is lost or added, overlaps another or leaves the pallet. Each layer that the list gives is a drawn one after some moves. Every carton that's stacked has a declared size. | That the stack has the layers, moves and repeats that the list names, in its order. The limit of a million cartons. |
+| Turns and mirrors | A move takes each carton, with its size and its holes, to just where it should go. None is lost or added, overlaps another or leaves the pallet. Each layer that the list gives is a drawn one after some moves. Every carton that's stacked has a declared size. | That the stack has the layers, moves and repeats that the list names, in its order. |
+| Limits | No stack of more than a million cartons or 200 million squares is accepted. | That every smaller one is, and the time and memory that it takes. |
 | Support | A carton's support is exactly the number of its squares that the layer below covers. It's poor exactly when that's under the minimum, with no rounding. It rests on just the cartons that it overlaps, by the exact number of squares on each, and bridges exactly when there are two or more. | The percentages and totals in the report. |
 | Towers | None are found exactly when the stack has one layer, or chains of cartons resting on each other join it all. Otherwise each carton is in just one tower, and two share one exactly when such a chain joins them. The top is found to be untied exactly when a layer above the bottom one has two or more cartons, and no carton there or higher bridges. | Printing the note about an untied top. |
 | Air | A square is in a channel exactly when every layer leaves it clear, and then in just one. Two share a channel exactly when a path of such squares joins them, side to side. Each other square is put down to the lowest layer that blocks it. | Whether a channel is called "through vent holes". |
@@ -80,5 +82,5 @@ These are proved for every run that finishes. That the program never crashes or 
 The proofs take the claims of Stet's own libraries as given. No rule depends on a check at run time.
 
 For the rest, whole reports are compared with those of a separate, plain model on thousands of generated
-plans, and damaged plans have to be checked or refused with no crash. The built program is run on a 1 mm
-grid and on the tallest stack that's allowed.
+plans, and damaged plans have to be checked or refused with no crash. The built program is run on the
+tallest stacks that are allowed, on a 1 mm grid and on a tiny one.

@@ -5,8 +5,10 @@ import ./layers { CartonSize, Layer, Side, find_size }
 import ./moves { Move, Patterns }
 import ./support { Percent }
 
-// No real pallet comes near this. It stops a mistyped repeat from using up the machine's memory.
+// No real pallet comes near these. They stop a mistyped repeat from using up the machine's memory,
+// or from running for hours.
 const max_cartons = 1_000_000
+const max_squares = 200_000_000  // over all layers, which allows 166 on a 1200 x 1000 grid
 
 // One layer of the stack. Those that repeat share their Layer.
 pub data Level { label: Text, layer: Frozen<Layer> }
@@ -252,13 +254,42 @@ fn parse_repeat(line: Line) -> (Int, Str) {
   (count, entries)
 }
 
-fn parse_stack(lines: [Line], drawn: Map<Text, Frozen<Layer>>) -> List<Level> {
+spec fn cartons_in(stack: [Level]) -> Int { stack.sum(level => level.layer.cartons.size) }
+
+spec fn is_within_limits(stack: [Level], pallet: Pallet) -> Bool {
+  cartons_in(stack) <= 1_000_000 and stack.size * pallet.width * pallet.depth <= 200_000_000
+}
+
+fn repeated(levels: [Level], count: Int) -> List<Level> {
+  require count >= 1
+  claim result.size == count * levels.size and cartons_in(result) == count * cartons_in(levels)
+  claim every level in result {
+    any listed in levels { identical(level, listed) }
+  }
+
+  var stack = List<Level>()
+  for done in 0..count {
+    invariant stack.size == done * levels.size and cartons_in(stack) == done * cartons_in(levels)
+
+    stack.extend(levels)
+  }
+
+  stack
+}
+
+fn parse_stack(lines: [Line], drawn: Map<Text, Frozen<Layer>>, pallet: Pallet) -> List<Level> {
   claim if succeeds {
     every level in result { comes_from(level.layer, drawn) }
   }
 
+  claim if succeeds { is_within_limits(result, pallet) }
+
   var stack = List<Level>(), cartons: i128 = 0, patterns = Patterns(drawn)
   for line in lines {
+    invariant cartons == cartons_in(stack) and is_within_limits(stack, pallet)
+    invariant identical(patterns.drawn, drawn)
+      and every level in stack { comes_from(level.layer, drawn) }
+
     if line.text.is_empty() { continue }
     (count, entries) = parse_repeat(line)
     levels = entries.split(',').list().map(entry => parse_level(line, entry, edit patterns))
@@ -267,7 +298,15 @@ fn parse_stack(lines: [Line], drawn: Map<Text, Frozen<Layer>>) -> List<Level> {
       fail line.error("the stack has more than {max_cartons} cartons, which is too many to check")
     }
 
-    for _ in 0..count { stack.extend(levels) }
+    height = stack.size + count * levels.size
+    if height * pallet.width * pallet.depth > max_squares {
+      fail line.error(
+        "the stack's layers have more than {max_squares} squares, which is too many to check"
+      )
+    }
+
+    prove every level in levels { comes_from(level.layer, drawn) }
+    stack.append(repeated(levels, count))
   }
 
   stack
@@ -286,10 +325,7 @@ pub fn parse(text: Str) -> Plan {
   }
 
   // However a repeat is mistyped, there's a limit to the cartons and the squares to check.
-  claim if succeeds {
-    result.stack.sum(level => level.layer.cartons.size) <= 1_000_000
-      and result.stack.size * result.pallet.width * result.pallet.depth <= 200_000_000
-  }
+  claim if succeeds { is_within_limits(result.stack, result.pallet) }
 
   lines = split_lines(text)
   heading = lines.find_where(line => line.text == "stack")
@@ -299,7 +335,7 @@ pub fn parse(text: Str) -> Plan {
 
   drawn = declared.read_drawings(pallet)
   stack_at = heading else fail PlanError { message: "the plan needs a `stack` line and a list" }
-  stack = parse_stack(lines[stack_at + 1..], drawn)
+  stack = parse_stack(lines[stack_at + 1..], drawn, pallet)
   if stack.is_empty() { fail lines[stack_at].error("the stacking list is empty") }
   Plan { pallet, minimum_support, sizes: declared.sizes, stack }
 }

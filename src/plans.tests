@@ -210,6 +210,12 @@ test "a mistyped repeat on a fine grid is refused" {
     == "line 107: the stack's layers have more than 200000000 squares, which is too many to check"
 }
 
+test "exactly 200 million squares are allowed, counted over the whole list" {
+  expect parse(plan_of_side(100, "A, A\nrepeat 9999: A, A")).stack.size == 20_000
+  expect refusal(plan, plan_of_side(100, "A, A, A\nrepeat 9999: A, A"))
+    .starts_with("line 108: the stack's layers have more than")
+}
+
 // Reads the list in a small part of the memory that a copy of each layer would take.
 fn height_of(list: Str) -> Int {
   tasks.isolated(limits: tasks.Limits { cpu: :total(2s), memory: 8 << 20 }, () => {

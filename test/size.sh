@@ -17,8 +17,9 @@ plan() {
     }'
 }
 
-plan 3 4 400 250 10 | "$PROGRAM" > out
-grep -qx 'Cartons: 240 in 20 layers' out
+# The most layers that are allowed on a 1 mm grid.
+plan 3 4 400 250 83 | "$PROGRAM" > out
+grep -qx 'Cartons: 1992 in 166 layers' out
 grep -qx 'Air channels: 14 open from bottom to top' out  # one for each carton, and two bare corners
 grep -qx 'Result: PASS' out
 
