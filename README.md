@@ -72,12 +72,12 @@ These are proved for every run that finishes. That the program never crashes or 
 | Subject | Proved | Where the proof stops: these are only tested |
 |-|-|-|
 | Drawings | A drawing that's accepted is an exact picture of the cartons and holes that were read from it, so no mark is ignored or made up. Each carton has the sides of a declared size. A correct drawing with a carton in it is never refused, and gives just the outlines that were drawn. | Splitting the plan into declarations, drawings and comments, and reading its names and numbers. Placing a mistake. |
-| Turns and mirrors | A move takes each carton, with its size and its holes, to just where it should go. None is lost or added, overlaps another or leaves the pallet. Each layer that the list gives is a drawn one after some moves. Every carton that's stacked has a declared size. | That the stack has the layers, moves and repeats that the list names, in its order. |
+| Turns and mirrors | A move takes each carton, with its size and its holes, to just where it should go. None is lost or added, overlaps another or leaves the pallet. Each entry in the list gives the drawing that it names, after just its moves, in the order written. Every carton that's stacked has a declared size. | Which words name which move. Splitting the list into entries and counts, and stacking them all in its order. |
 | Limits | No stack of more than a million cartons or 200 million squares is accepted. | That every smaller one is, and the time and memory that it takes. |
 | Support | A carton's support is exactly the number of its squares that the layer below covers. It's poor exactly when that's under the minimum, with no rounding. It rests on just the cartons that it overlaps, by the exact number of squares on each, and bridges exactly when there are two or more. | The percentages and totals in the report. |
 | Towers | None are found exactly when the stack has one layer, or chains of cartons resting on each other join it all. Otherwise each carton is in just one tower, and two share one exactly when such a chain joins them. The top is found to be untied exactly when a layer above the bottom one has two or more cartons, and no carton there or higher bridges. | Printing the note about an untied top. |
 | Air | A square is in a channel exactly when every layer leaves it clear, and then in just one. Two share a channel exactly when a path of such squares joins them, side to side. Each other square is put down to the lowest layer that blocks it. | Whether a channel is called "through vent holes". |
-| The verdict | A stack passes exactly when it has no carton under the minimum, no separate towers, and a square that's clear all the way up. So none passes with a carton that hangs in the air. The exit code is then 0, and otherwise 1, unless the report can't be written, which gives 3. A plan that's refused gives 2. | Reading the file and the options. All of the report's text, including its order, its drawings and its last line. |
+| The verdict | A stack passes exactly when it has no carton under the minimum, no separate towers, and a square that's clear all the way up. So none passes with a carton that hangs in the air. The exit code is then 0, and otherwise 1, unless the report can't be written, which gives 3. With 0 or 1, the whole report was printed, and it ends in `Result: PASS` exactly with 0. A plan that can't be read or is refused gives 2. | Reading the file and the options, and that a correct plan is accepted as a whole. The rest of the report's text, including its order and its drawings. |
 
 The proofs take the claims of Stet's own libraries as given. No rule depends on a check at run time.
 

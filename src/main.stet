@@ -30,8 +30,17 @@ fn main() -> u8 {
     result == 3 or result == if findings.is_sound(plan) { 0 } else { 1 }
   }
 
+  // Once the options have been read, anything but a plan gives 2, and never a verdict.
+  claim cli.read failed _ or (result == 2) == not (plans.parse returned _)
   claim if plans.parse failed _ { result == 2 }
   claim if plans.parse returned _ { (result == 3) == (io.with_stdout failed _) }
+
+  // What's printed is the whole report, and its last line agrees with the exit code.
+  claim if result < 2 {
+    cli.read failed _ or any report.write(_, _) returned text {
+      io.printed() == text.bytes and text.ends_with("Result: PASS\n") == (result == 0)
+    }
+  }
 
   options = cli.read<Options>("palletcheck") catch e { return cli.report(e) }
   input = io.reader_or_stdin(options.plan?.path()).read_all() catch e {

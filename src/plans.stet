@@ -232,15 +232,32 @@ spec fn comes_from(layer: Layer, drawn: Map<Text, Frozen<Layer>>) -> Bool {
   }
 }
 
+// The first word names the drawing, and each pair after it is the next move that's made.
+spec fn is_listed_as(words: [Str], layer: Layer, drawn: Map<Text, Frozen<Layer>>) -> Bool {
+  name = words.first() else return false
+  original = drawn.get(name) else return false
+  pairs = words[1..].chunks(2).list()
+  any made: List<Move> {
+    made.size == pairs.size
+      and every at, move in made { move.words == pairs[at].join(" ") }
+      and moves.lead_to(made, original, layer)
+  }
+}
+
 // Reads a layer's name and then its moves, which are made in the order that they're written.
 fn parse_level(line: Line, entry: Str, edit patterns: Patterns) -> Level {
   claim identical(patterns.drawn, old patterns.drawn)
   claim if succeeds { comes_from(result.layer, patterns.drawn) }
+  claim if succeeds {
+    is_listed_as(entry.words().list(), result.layer, patterns.drawn)
+  }
 
   words = entry.words().list()
   name = words.first() else fail line.error("expected a layer's name")
   layer = patterns.drawn.get(name) else fail line.error("no layer called {name} is drawn")
-  written = words[1..].chunks(2).map(pair => parse_move(line, pair.join(" "), layer.pallet))
+  pairs = words[1..].chunks(2).list()
+  written = pairs.map(pair => parse_move(line, pair.join(" "), layer.pallet))
+  prove every at, move in written { move.words == pairs[at].join(" ") }
   Level { label: words.join(" "), layer: patterns.make(name, written) }
 }
 
@@ -263,9 +280,7 @@ spec fn is_within_limits(stack: [Level], pallet: Pallet) -> Bool {
 fn repeated(levels: [Level], count: Int) -> List<Level> {
   require count >= 1
   claim result.size == count * levels.size and cartons_in(result) == count * cartons_in(levels)
-  claim every level in result {
-    any listed in levels { identical(level, listed) }
-  }
+  claim every at, level in result { identical(level, levels[at % levels.size]) }
 
   var stack = List<Level>()
   for done in 0..count {

@@ -169,6 +169,8 @@ fn detail_section(found: Findings, index: Size) -> Text {
 }
 
 pub fn write(found: Findings, with_detail: Bool) -> Text {
+  claim result.ends_with("Result: PASS\n") == found.passes()
+
   var sections: List<Text> = [
     cartons_section(found.plan),
     layers_section(found),
