@@ -15,8 +15,9 @@ cartons counts as a mistake, and so does one of more than 200 million squares (t
 the layers).
 
 Any other code means that there's no verdict. 102 is for running out of memory, unless the system kills
-the program first. That takes huge drawings, or `--detail` on a great many large layers. 141 means that
-the report's reader went away, as with `| head`, and 101 is a bug in the program.
+the program first. That takes huge drawings, or very long names or lists of moves in a very tall stack,
+since the report repeats them for each layer. 141 means that the report's reader went away, as with
+`| head`. 101 means a bug in the program, or that `--help` couldn't be written.
 
 ## Writing a plan
 
