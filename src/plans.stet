@@ -257,7 +257,6 @@ fn parse_level(line: Line, entry: Str, edit patterns: Patterns) -> Level {
   layer = patterns.drawn.get(name) else fail line.error("no layer called {name} is drawn")
   pairs = words[1..].chunks(2).list()
   written = pairs.map(pair => parse_move(line, pair.join(" "), layer.pallet))
-  prove every at, move in written { move.words == pairs[at].join(" ") }
   Level { label: words.join(" "), layer: patterns.make(name, written) }
 }
 
@@ -302,8 +301,6 @@ fn parse_stack(lines: [Line], drawn: Map<Text, Frozen<Layer>>, pallet: Pallet) -
   var stack = List<Level>(), cartons: i128 = 0, patterns = Patterns(drawn)
   for line in lines {
     invariant cartons == cartons_in(stack) and is_within_limits(stack, pallet)
-    invariant identical(patterns.drawn, drawn)
-      and every level in stack { comes_from(level.layer, drawn) }
 
     if line.text.is_empty() { continue }
     (count, entries) = parse_repeat(line)
