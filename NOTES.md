@@ -1,23 +1,7 @@
 # Notes
 
 ## Open questions
-SPEC.md leaves these open. Each says what the program does today.
-
-- **Are columns that stand on an interlocked base towers?** No: the base joins them. Nothing holds
-  their tops, though, so the report has a note, without failing the stack, if any layer above the last
-  one with a bridging carton has two or more cartons. So one bridging carton in the top layer removes
-  the note, even if it leaves other columns free. The alternative is to note or fail each free column
-  over some height, which the packhouse would have to give.
-- **How much air is enough?** The packhouse gives no minimum, so a stack fails for air only if no
-  channel at all is open. A strip of pallet that no layer covers counts as a channel, even at the edge.
-- **Does a vent hole give support?** Yes. A square with a hole is still part of its carton, both for
-  the carton that rests and for the one below.
-- **Can cartons overhang the pallet?** No: a drawing is exactly the pallet's size. So a layer can take
-  a quarter turn only on a square pallet.
-- **How large can a stack be?** One of more than 1,000,000 cartons is refused, and so is one whose
-  layers come to more than 200,000,000 squares, which is 166 layers of a 1200 x 1000 grid. Such a stack
-  can only be a mistyped repeat, and checking it could take hours or use up the machine's memory. The
-  alternative is one limit on layers, such as 1,000, which would catch smaller slips too.
+None.
 
 ## Rules that must always hold
 1. Every outline that I draw is counted as one carton of a size that I declared, or my plan is refused.
@@ -30,14 +14,30 @@ SPEC.md leaves these open. Each says what the program does today.
    joins them.
 6. An air channel is called open only if every layer leaves it clear, and no open one is missed. None
    is split in two, or merged with another.
-7. A stack never passes with a poorly supported carton, separate towers or no open air channel. One
-   with none of those faults always passes.
+7. A carton's air is exactly the number of its own hole squares that every layer leaves clear. Each of
+   its other hole squares is put down to just one layer: the lowest that blocks it.
+8. A carton has too little air exactly when it's under its size's minimum, with no rounding, and then
+   it's listed exactly once.
+9. A stack never passes with a poorly supported carton, separate towers, no open air channel or a
+   carton with too little air. One with none of those faults always passes.
 
 ## Other rules
 - The pallet fully supports the bottom layer.
 - A stack of one layer has no towers. In a taller one, a bottom carton with nothing on it is a tower of
   its own, and fails the stack.
-- The minimum is a whole percentage from 1 to 100. Percentages in the report are rounded down.
+- Columns on an interlocked base aren't towers. They get a note, which doesn't fail the stack, if any
+  layer above the last one with a bridging carton has two or more cartons.
+- A square with a vent hole gives and takes support like any other.
+- Nothing overhangs the pallet, so a layer can take a quarter turn only on a square one.
+- The minimum support is a whole percentage from 1 to 100, and a minimum air one from 0 to 100.
+  Percentages in the report are rounded down.
+- A `minimum air` line can come before the size that it names. A second one for all sizes, or for the
+  same size, is a mistake even if it gives the same percentage.
+- A strip of pallet that no layer covers is a channel, even at the edge, but gives no carton any air.
+- `Least air` covers all of a layer's cartons, even those of a size with no minimum.
+- Cartons with too little air share a line exactly when, as stacked, they cover the same squares and
+  have the same holes. Lines go by their lowest layer, then row, then column.
+- Only a plan with no `minimum air` line gets the note on cartons that no air reaches.
 - A carton is at least 2 x 2 squares. Two sizes can't have the same sides, since a drawing couldn't tell
   them apart.
 - Every drawing is checked, even if it isn't stacked, and needs at least one carton.
