@@ -5,12 +5,14 @@ import ./layers { Layer }
 import ./plans { Plan }
 import ./support { Percent, Support, area_of, covered_under, has_contacts_of, has_counts_of }
 import ./towers { Tower, are_towers_of, holds_together }
+import ./ventilation { has_air_of }
 
 pub data Findings {
   plan: Plan,
   supports: List<List<Support>>,  // for each carton of each layer
   towers: List<Tower>,
   air: Air,
+  carton_air: List<List<Int>>,  // in squares, for each carton of each layer
 }
 
 spec fn layers_of(plan: Plan) -> [Frozen<Layer>] { plan.stack.map(level => level.layer) }
@@ -71,6 +73,8 @@ proof fn counts_decide_support(
 }
 
 pub fn examine(plan: Plan) -> Findings {
+  proved require every level in plan.stack { level.layer.pallet == plan.pallet }
+
   // A stack passes exactly when it's sound, and each fault is found exactly when it's there.
   claim result.passes() == is_sound(plan)
   claim result.has_poor_support() == not is_well_supported(layers_of(plan), plan.minimum_support)
@@ -85,16 +89,15 @@ pub fn examine(plan: Plan) -> Findings {
   claim result.towers.is_empty() or are_towers_of(result.towers, layers_of(plan))
   claim are_channels_of(result.air.channels, layers_of(plan), plan.pallet)
   claim are_blockers_of(result.air.blockers, layers_of(plan), plan.pallet)
+  claim has_air_of(result.carton_air, layers_of(plan))
 
   stack = plan.stack.map(level => level.layer)
   supports = support.of_stack(stack)
   proof counts_decide_support(supports, stack, plan.minimum_support)
-  Findings {
-    plan,
-    supports,
-    towers: towers.find(stack, supports),
-    air: air.follow(stack, plan.pallet),
-  }
+  separate = towers.find(stack, supports)
+  flow = air.follow(stack, plan.pallet)
+  carton_air = ventilation.of_stack(stack, plan.pallet, flow)
+  Findings { plan, supports, towers: separate, air: flow, carton_air }
 }
 
 pub fn Findings.has_poor_support(self) -> Bool {

@@ -235,7 +235,13 @@ fn World.rise(self, spot: Spot) -> Int {
   level
 }
 
-fn Expected.add_air(edit self, world: World) {
+fn World.holes(self, piece: Piece) -> List<Spot> {
+  piece.spots.filter(spot => @stack[piece.level].at(spot).is_vent)
+}
+
+fn World.air(self, piece: Piece) -> Int { @holes(piece).count(spot => @rise(spot) == @stack.size) }
+
+fn Expected.add_air(edit self, world: World, pieces: [Piece]) {
   height = world.stack.size
   spots = world.stack[0].spots()
   open = spots.filter(spot => world.rise(spot) == height)
@@ -254,6 +260,11 @@ fn Expected.add_air(edit self, world: World) {
     if lost > 0 {
       @lines.push("layer {level + 1} blocks {counted(lost, "square")} open below it")
     }
+  }
+
+  airless = pieces.count(piece => world.air(piece) == 0)
+  if airless > 0 {
+    @lines.push("note: no air reaches {counted(airless, "carton")}")
   }
 
   @lines.push("Air from above (o open, x blocked higher up, # blocked by the bottom layer):")
@@ -284,7 +295,7 @@ fn expected_for(world: World) -> Expected {
   expected.add_counts(world, pieces)
   expected.add_support(world.minimum, pieces)
   expected.add_towers(world.stack.size, pieces)
-  expected.add_air(world)
+  expected.add_air(world, pieces)
   expected.add_detail(world, pieces)
   faults = expected.faults.join(", ")
   expected.lines.push(if faults.is_empty() { "Result: PASS" } else { "Result: FAIL ({faults})" })

@@ -129,7 +129,12 @@ table air_mark(blocker: Size?) -> Char {
 fn air_section(found: Findings) -> Text {
   air = found.air
   count = if air.channels.is_empty() { "none" } else { "{air.channels.size}" }
-  lines = air.channels.map(channel => channel_line(channel, found.plan)) + blocking_lines(air)
+  var lines = air.channels.map(channel => channel_line(channel, found.plan)) + blocking_lines(air)
+  airless = found.carton_air.sum(layer => layer.count(squares => squares == 0))
+  if airless > 0 {
+    lines.push("note: no air reaches {counted(airless, "carton")}")
+  }
+
   section("Air channels: {count} open from bottom to top", lines)
 }
 

@@ -82,6 +82,12 @@ test "a stack with no open channel fails" {
   expect result_section(found) == "Result: FAIL (no open air channel)\n"
 }
 
+test "cartons that no air reaches get a note, and still pass" {
+  found = examined([["+o+++.", "+-+++."]])
+  expect air_section(found).ends_with(" over bare pallet\n  note: no air reaches 1 carton\n")
+  expect result_section(found) == "Result: PASS\n"
+}
+
 test "the detail draws a layer, and says what each carton rests on" {
   found = examined([["++++...", "++++..."], [".+o+.++", ".+-+.++"]])
   expect detail_section(found, 0).ends_with("  small at row 1, column 3 rests on the pallet\n")

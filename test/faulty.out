@@ -24,6 +24,7 @@ Air channels: 5 open from bottom to top
   row 5, column 6: 1 square through vent holes
   layer 2 blocks 4 squares open below it
   layer 3 blocks 1 square open below it
+  note: no air reaches 5 cartons
 
 Air from above (o open, x blocked higher up, # blocked by the bottom layer):
   ############
