@@ -4,6 +4,7 @@ import ./grid { Length, Pallet }
 import ./layers { CartonSize, Layer, Side, find_size }
 import ./moves { Move, Patterns }
 import ./support { Percent }
+import ./ventilation { AirMinimums, AirPercent }
 
 // No real pallet comes near these. They stop a mistyped repeat from using up the machine's memory,
 // or from running for hours.
@@ -16,6 +17,7 @@ pub data Level { label: Text, layer: Frozen<Layer> }
 pub data Plan {
   pallet: Pallet,
   minimum_support: Percent,
+  minimum_air: AirMinimums,
   sizes: List<CartonSize>,
   stack: List<Level>,  // from the bottom up
 }
@@ -73,11 +75,26 @@ fn parse_pallet(line: Line) -> Pallet {
   }
 }
 
-fn parse_minimum(line: Line) -> Percent {
+fn parse_percentage(word: Str) -> Int? { (try word.strip_suffix("%")).to_int() }
+
+fn parse_minimum_support(line: Line) -> Percent {
   usage = line.error("expected a whole percentage from 1 to 100, as in `minimum support 75%`")
   [_, "support", amount] = line.text.words().list() else fail usage
-  digits = amount.strip_suffix("%") else fail usage
-  Percent.of(digits.to_int() else fail usage) else fail usage
+  Percent.of(parse_percentage(amount) else fail usage) else fail usage
+}
+
+// Also returns the name of the size that it's for, or none if it's for all sizes.
+fn parse_minimum_air(line: Line) -> (AirPercent, Text?) {
+  usage = line.error(
+    "expected a whole percentage from 0 to 100, as in `minimum air 5%` or `minimum air 5% for A`"
+  )
+  (amount, size): (Str, Text?) = match line.text.words().list() {
+    [_, "air", word] => (word, none)
+    [_, "air", word, "for", name] => (word, name)
+    else => fail usage
+  }
+
+  (AirPercent.of(parse_percentage(amount) else fail usage) else fail usage, size)
 }
 
 fn parse_size(line: Line) -> CartonSize {
@@ -145,8 +162,30 @@ fn Drawing.read(self, pallet: Pallet, sizes: [CartonSize]) -> Layer {
 data Declarations {
   pallet: Pallet? = none,
   minimum_support: Percent? = none,
+  minimum_air: AirMinimums = AirMinimums {},
+  air_lines: Map<Text, Line> = Map(),  // where each size that has its own minimum air was named
   sizes: List<CartonSize> = [],
   drawings: Map<Text, Drawing> = Map(),
+}
+
+fn Declarations.add_minimum_support(edit self, line: Line) {
+  if @minimum_support is not none { fail line.error("the minimum is declared twice") }
+  @minimum_support = parse_minimum_support(line)
+}
+
+fn Declarations.add_minimum_air(edit self, line: Line) {
+  (percent, size) = parse_minimum_air(line)
+  if size is some(name) {
+    if @air_lines.has(name) {
+      fail line.error("the minimum air for {name} is declared twice")
+    }
+
+    @air_lines[name] = line
+    @minimum_air.by_size[name] = percent
+  } else {
+    if @minimum_air.for_all is not none { fail line.error("the minimum air is declared twice") }
+    @minimum_air.for_all = percent
+  }
 }
 
 fn Declarations.add_size(edit self, line: Line) {
@@ -196,9 +235,13 @@ fn parse_declarations(lines: [Line]) -> Declarations {
         if declared.pallet is not none { fail line.error("the pallet is declared twice") }
         declared.pallet = parse_pallet(line)
       }
-      "minimum" => {
-        if declared.minimum_support is not none { fail line.error("the minimum is declared twice") }
-        declared.minimum_support = parse_minimum(line)
+      "minimum" => match line.text.words().list() {
+        [_, "support", ..] => declared.add_minimum_support(line)
+        [_, "air", ..] => declared.add_minimum_air(line)
+        else => fail line.error(
+          "expected a whole percentage of support or air, as in `minimum support 75%` or "
+            + "`minimum air 5%`"
+        )
       }
       "carton" => declared.add_size(line)
       "layer" => {
@@ -207,6 +250,13 @@ fn parse_declarations(lines: [Line]) -> Declarations {
         declared.add_drawing(line, lines[first_row..next])
       }
       else => fail line.error("expected pallet, minimum, carton, layer, or stack alone on its line")
+    }
+  }
+
+  // This has to wait, since a size can be declared after its minimum.
+  for name, line in declared.air_lines {
+    if not declared.sizes.any(size => size.name == name) {
+      fail line.error("no carton called {name} is declared")
     }
   }
 
@@ -349,5 +399,5 @@ pub fn parse(text: Str) -> Plan {
   stack_at = heading else fail PlanError { message: "the plan needs a `stack` line and a list" }
   stack = parse_stack(lines[stack_at + 1..], drawn, pallet)
   if stack.is_empty() { fail lines[stack_at].error("the stacking list is empty") }
-  Plan { pallet, minimum_support, sizes: declared.sizes, stack }
+  Plan { pallet, minimum_support, minimum_air: declared.minimum_air, sizes: declared.sizes, stack }
 }

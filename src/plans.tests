@@ -73,7 +73,7 @@ test "numbers are checked" {
 test "no word of a declaration is guessed at or ignored" {
   expect refusal("pallet 4 x 2", each("pallet 4 by 2", "pallet 4 x 2 x 1"))
     .starts_with("line 1: expected `pallet WIDTH x DEPTH`")
-  expect refusal("support 75%", each("air 75%", "support 75% 80%"))
+  expect refusal("support 75%", each("weight 75%", "support 75% 80%"))
     .starts_with("line 2: expected a whole percentage")
   expect refusal("2 x 2", each("two x 2", "2 by 2", "2 x 2 x 3"))
     .starts_with("line 3: expected `carton NAME WIDTH x DEPTH`")
@@ -132,7 +132,44 @@ test "nothing may be declared twice" {
     == "line 4: a drawing couldn't tell long from small, which is the same size"
 }
 
+fn minimum_air_of(lines: Str) -> AirMinimums { parse("{lines}\n{plan}").minimum_air }
+
+test "a minimum air is for all sizes or for one, which can be declared later" {
+  expect minimum_air_of("").is_empty()
+  expect minimum_air_of("minimum air 0%") == AirMinimums { for_all: 0 }
+  expect not minimum_air_of(each("minimum air 0%", "minimum air 0% for long")).is_empty()
+  expect minimum_air_of("minimum air 100% for long\nminimum air 5%\nminimum air 1% for small")
+    == AirMinimums { for_all: 5, by_size: Map.of_pairs([("long", 100), ("small", 1)]) }
+}
+
+test "a malformed minimum air is refused" {
+  bad_amount = each("", "5", "%", "5 %", "-1%", "101%", "7.5%", "9223372036854775808%")
+  expect refusal("stack", "minimum air {bad_amount}\nstack")
+    .starts_with("line 9: expected a whole percentage from 0 to 100")
+  bad_size = each("for", "long", "of long", "for long small")
+  expect refusal("stack", "minimum air 5% {bad_size}\nstack")
+    .starts_with("line 9: expected a whole percentage from 0 to 100")
+  expect refusal("stack", "minimum Air 5%\nstack")
+    .starts_with("line 9: expected a whole percentage of support or air")
+}
+
+test "a minimum air has to name a declared size" {
+  name = each("E15D", "Long", "A", "small,long")
+  expect refusal("carton small", "minimum air 5% for {name}\ncarton small")
+    == "line 3: no carton called {name} is declared"
+}
+
+test "a second minimum air for all sizes or for one is refused, even if it's the same" {
+  both = "minimum air 0%\nminimum air 0% for long"
+  amount = each("0%", "6%")
+  expect refusal("stack", "{both}\nminimum air {amount}\nstack")
+    == "line 11: the minimum air is declared twice"
+  expect refusal("stack", "{both}\nminimum air {amount} for long\nstack")
+    == "line 11: the minimum air for long is declared twice"
+}
+
 test "a missing or unknown part is named" {
+  expect refusal("support 75%", "air 75%") == "the plan needs a line like `minimum support 75%`"
   expect refusal("pallet 4 x 2", "") == "the plan needs a line like `pallet 12 x 10`"
   expect refusal("minimum support 75%", "") == "the plan needs a line like `minimum support 75%`"
   expect refusal("stack\n  A", "") == "the plan needs a `stack` line and a list"

@@ -1,7 +1,14 @@
-// Works out how much air each carton gets through its own holes.
+// Works out how much air each carton gets through its own holes, and whether that's enough.
 import ./air { Air, are_blockers_of, is_open }
 import ./grid { Pallet, Square }
 import ./layers { Carton, Layer }
+
+pub type AirPercent = Int where 0 <= it <= 100
+
+// A plan's `minimum air` lines. Those for one size go by its name.
+pub data AirMinimums { for_all: AirPercent? = none, by_size: Map<Text, AirPercent> = Map() }
+
+pub fn AirMinimums.is_empty(self) -> Bool { @for_all is none and @by_size.is_empty() }
 
 // A carton's air is the number of its own holes that every layer leaves clear.
 pub spec fn air_of(carton: Carton, stack: [Frozen<Layer>]) -> Int {
