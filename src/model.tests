@@ -74,7 +74,27 @@ fn Sheet.moved_at_random(self, edit rng: random.Rng) -> Sheet {
   Sheet { label: "{@label} {words}", rows }
 }
 
-data World { text: Text, minimum: Int, stack: List<Sheet> }
+// A `minimum air` line. `size` is empty if it's for all sizes.
+data AirLine { size: Text, percent: Int }
+
+fn AirLine.text(self) -> Text {
+  "minimum air {@percent}%{if @size.is_empty() { "" } else { " for {@size}" }}\n"
+}
+
+// Half of the plans have none. Many of the percentages are at or just over a share that can occur.
+fn random_air_lines(edit rng: random.Rng) -> List<AirLine> {
+  if rng.below(2) == 0 { return [] }
+  var lines = List<AirLine>()
+  for size in ["", "S", "M", "L"] {
+    percent = [0, 0, 1, 8, 9, 16, 17, 25, 26, 33, 34, 50, 100][rng.below(13)]
+    if rng.below(2) == 0 { lines.push(AirLine { size, percent }) }
+  }
+
+  rng.shuffle(edit lines)
+  lines
+}
+
+data World { text: Text, minimum: Int, air_lines: List<AirLine>, stack: List<Sheet> }
 
 fn random_world(seed: u64) -> World {
   var rng = random.new(seed)
@@ -104,7 +124,16 @@ fn random_world(seed: u64) -> World {
     for _ in 0..count { stack.extend(group) }
   }
 
-  World { text, minimum, stack }
+  air_lines = random_air_lines(edit rng)
+  for line in air_lines {
+    text = if rng.below(2) == 0 {
+      line.text() + text
+    } else {
+      text.replace("stack\n", line.text() + "stack\n")
+    }
+  }
+
+  World { text, minimum, air_lines, stack }
 }
 
 fn World.pieces(self) -> List<Piece> {
@@ -181,11 +210,15 @@ fn Expected.add_counts(edit self, world: World, pieces: [Piece]) {
   }
 
   @lines.push("Layers, from the bottom up:")
-  @lines.push("Layer Pattern Cartons Least support Bridging")
+  air_heading = if world.air_lines.is_empty() { "" } else { "Least air" }
+  @lines.push("Layer Pattern Cartons Least support Bridging {air_heading}")
   for level, sheet in world.stack {
     own = pieces.filter(piece => piece.level == level)
     least = own.map(piece => piece.percent(pieces)).sorted()[0]
-    @lines.push("{level + 1} {sheet.label} {own.size} {least}% {own.count(p => p.bridges(pieces))}")
+    bridging = own.count(piece => piece.bridges(pieces))
+    least_air = own.map(piece => world.air_percent(piece)).sorted()[0]
+    air_cell = if world.air_lines.is_empty() { "" } else { "{least_air}%" }
+    @lines.push("{level + 1} {sheet.label} {own.size} {least}% {bridging} {air_cell}")
   }
 }
 
@@ -241,6 +274,12 @@ fn World.holes(self, piece: Piece) -> List<Spot> {
 
 fn World.air(self, piece: Piece) -> Int { @holes(piece).count(spot => @rise(spot) == @stack.size) }
 
+fn World.air_percent(self, piece: Piece) -> Int { 100 * @air(piece) / piece.spots.size }
+
+fn World.air_share(self, piece: Piece) -> Text {
+  "{@air(piece)} of {piece.spots.size} squares ({@air_percent(piece)}%)"
+}
+
 fn Expected.add_air(edit self, world: World, pieces: [Piece]) {
   height = world.stack.size
   spots = world.stack[0].spots()
@@ -263,7 +302,7 @@ fn Expected.add_air(edit self, world: World, pieces: [Piece]) {
   }
 
   airless = pieces.count(piece => world.air(piece) == 0)
-  if airless > 0 {
+  if world.air_lines.is_empty() and airless > 0 {
     @lines.push("note: no air reaches {counted(airless, "carton")}")
   }
 
@@ -285,6 +324,8 @@ fn Expected.add_detail(edit self, world: World, pieces: [Piece]) {
       for other in pieces.filter(p => piece.squares_on(p) > 0) {
         @lines.push("{piece.squares_on(other)} on {other.name()}")
       }
+
+      if not world.air_lines.is_empty() { @lines.push("air: {world.air_share(piece)}") }
     }
   }
 }

@@ -25,11 +25,13 @@ fn counted(count: Int, noun: Str) -> Text {
 fn carton_name(carton: Carton) -> Text { "{carton.size.name} at {carton.outline.corner().place()}" }
 
 // Rounds down, so that a carton that's under the minimum never seems to meet it.
-fn percent(support: Support) -> Int { support.supported * 100 / support.area }
+fn percent(squares: Int, area: Int) -> Int { squares * 100 / area }
 
-fn squares_supported(support: Support) -> Text {
-  "{support.supported} of {support.area} squares ({percent(support)}%)"
+fn share(squares: Int, area: Int) -> Text {
+  "{squares} of {area} squares ({percent(squares, area)}%)"
 }
+
+fn squares_supported(support: Support) -> Text { share(support.supported, support.area) }
 
 fn count_of_size(plan: Plan, size: CartonSize) -> Int {
   plan.stack.sum(level => level.layer.cartons.count(carton => carton.size == size))
@@ -45,16 +47,32 @@ fn cartons_section(plan: Plan) -> Text {
   section(heading, aligned(rows, [:left, :left, :right]))
 }
 
+fn least_air(found: Findings, index: Size) -> Int {
+  cartons = found.plan.stack[index].layer.cartons
+  shares = List.filled_by(cartons.size, position => {
+    percent(found.carton_air[index][position], cartons[position].outline.area())
+  })
+
+  shares.min() else panic("a plan has no empty layer")
+}
+
 fn layers_section(found: Findings) -> Text {
   var rows: List<List<Text>> = [["Layer", "Pattern", "Cartons", "Least support", "Bridging"]]
   for index, level in found.plan.stack {
     supports = found.supports[index]
-    least = supports.map(percent).min() else panic("a plan has no empty layer")
+    least = supports.map(support => percent(support.supported, support.area)).min()
+      else panic("a plan has no empty layer")
     bridging = supports.count(support => support.is_bridging())
     rows.push(["{index + 1}", level.label, "{supports.size}", "{least}%", "{bridging}"])
   }
 
-  section("Layers, from the bottom up:", aligned(rows, [:right, :left, :right, :right, :right]))
+  if not found.plan.minimum_air.is_empty() {
+    rows[0].push("Least air")
+    for index in 0..found.plan.stack.size { rows[index + 1].push("{least_air(found, index)}%") }
+  }
+
+  lines = aligned(rows, [:right, :left, :right, :right, :right, :right])
+  section("Layers, from the bottom up:", lines)
 }
 
 fn support_section(found: Findings) -> Text {
@@ -131,7 +149,7 @@ fn air_section(found: Findings) -> Text {
   count = if air.channels.is_empty() { "none" } else { "{air.channels.size}" }
   var lines = air.channels.map(channel => channel_line(channel, found.plan)) + blocking_lines(air)
   airless = found.carton_air.sum(layer => layer.count(squares => squares == 0))
-  if airless > 0 {
+  if airless > 0 and found.plan.minimum_air.is_empty() {
     lines.push("note: no air reaches {counted(airless, "carton")}")
   }
 
@@ -152,21 +170,21 @@ fn result_section(found: Findings) -> Text {
   section("Result: FAIL ({faults.join(", ")})", [])
 }
 
-// Draws a layer as it's stacked, and says what each of its cartons rests on.
+// Draws a layer as it's stacked, and says what each of its cartons rests on and how much air it
+// gets.
 fn detail_section(found: Findings, index: Size) -> Text {
   level = found.plan.stack[index]
   var lines = drawing.draw(level.layer)
   for position, support in found.supports[index] {
-    name = carton_name(level.layer.cartons[position])
-    if index == 0 {
-      lines.push("{name} rests on the pallet")
-      continue
-    }
-
-    lines.push("{name} rests on {squares_supported(support)}")
+    base = if index == 0 { "the pallet" } else { squares_supported(support) }
+    lines.push("{carton_name(level.layer.cartons[position])} rests on {base}")
     for contact in support.contacts {
       below = found.plan.stack[index - 1].layer.cartons[contact.carton]
       lines.push("  {contact.squares} on {carton_name(below)}")
+    }
+
+    if not found.plan.minimum_air.is_empty() {
+      lines.push("  air: {share(found.carton_air[index][position], support.area)}")
     }
   }
 

@@ -4,8 +4,9 @@ import ./plans
 const declarations = "minimum support 67%\ncarton small 2 x 2\ncarton long 3 x 2\n"
 
 // Examines a stack of drawings, which are given from the bottom up.
-fn examined(drawings: List<List<Text>>) -> Findings {
-  var text = "pallet {drawings[0][0].size} x {drawings[0].size}\n{declarations}", list = ""
+fn examined(drawings: List<List<Text>>, air_lines: Str = "") -> Findings {
+  var text = "pallet {drawings[0][0].size} x {drawings[0].size}\n{declarations}{air_lines}\n"
+  var list = ""
   for index, rows in drawings {
     text.add("layer L{index + 1}\n{rows.join("\n")}\n\n")
     list.add("L{index + 1}\n")
@@ -101,4 +102,20 @@ test "the detail draws a layer, and says what each carton rests on" {
       small at row 1, column 6 rests on 0 of 4 squares (0%)
 
     """
+}
+
+test "any minimum air shows every carton's air, in place of the note" {
+  air_line = each("minimum air 0%", "minimum air 0% for long")
+  found = examined([["+o+++", "+o+++"], ["+o+..", "+-+.."]], air_line)
+  expect layers_section(found) == """
+    Layers, from the bottom up:
+      Layer  Pattern  Cartons  Least support  Bridging  Least air
+          1  L1             2           100%         0         0%
+          2  L2             1           100%         0        16%
+
+    """
+  expect not air_section(found).contains("note")
+  expect detail_section(found, 0).ends_with(" the pallet\n    air: 0 of 4 squares (0%)\n")
+  expect detail_section(found, 1)
+    .ends_with("    6 on long at row 1, column 1\n    air: 1 of 6 squares (16%)\n")
 }
