@@ -5,7 +5,7 @@ import ./layers { Layer }
 import ./plans { Plan }
 import ./support { Percent, Support, area_of, covered_under, has_contacts_of, has_counts_of }
 import ./towers { Tower, are_towers_of, holds_together }
-import ./ventilation { has_air_of }
+import ./ventilation { AirMinimums, Shortfall, has_air_of, has_too_little }
 
 pub data Findings {
   plan: Plan,
@@ -13,6 +13,7 @@ pub data Findings {
   towers: List<Tower>,
   air: Air,
   carton_air: List<List<Int>>,  // in squares, for each carton of each layer
+  shortfalls: List<Shortfall>,
 }
 
 spec fn layers_of(plan: Plan) -> [Frozen<Layer>] { plan.stack.map(level => level.layer) }
@@ -31,11 +32,18 @@ spec fn lets_air_through(stack: [Frozen<Layer>], pallet: Pallet) -> Bool {
   any square: Square { pallet.deck().has(square) and is_open(stack, square) }
 }
 
+spec fn is_well_aired(stack: [Frozen<Layer>], minimums: AirMinimums) -> Bool {
+  every layer in stack {
+    every carton in layer.cartons { not has_too_little(carton, stack, minimums) }
+  }
+}
+
 pub spec fn is_sound(plan: Plan) -> Bool {
   stack = layers_of(plan)
   is_well_supported(stack, plan.minimum_support)
     and is_tied(stack)
     and lets_air_through(stack, plan.pallet)
+    and is_well_aired(stack, plan.minimum_air)
 }
 
 spec fn nothing_hangs_in_the_air(stack: [Frozen<Layer>]) -> Bool {
@@ -80,6 +88,7 @@ pub fn examine(plan: Plan) -> Findings {
   claim result.has_poor_support() == not is_well_supported(layers_of(plan), plan.minimum_support)
   claim result.towers.is_empty() == is_tied(layers_of(plan))
   claim result.air.channels.is_empty() == not lets_air_through(layers_of(plan), plan.pallet)
+  claim result.shortfalls.is_empty() == is_well_aired(layers_of(plan), plan.minimum_air)
   claim if result.passes() { nothing_hangs_in_the_air(layers_of(plan)) }
 
   // What the report lists is about this plan's stack.
@@ -97,7 +106,8 @@ pub fn examine(plan: Plan) -> Findings {
   separate = towers.find(stack, supports)
   flow = air.follow(stack, plan.pallet)
   carton_air = ventilation.of_stack(stack, plan.pallet, flow)
-  Findings { plan, supports, towers: separate, air: flow, carton_air }
+  shortfalls = ventilation.shortfalls(stack, carton_air, plan.minimum_air)
+  Findings { plan, supports, towers: separate, air: flow, carton_air, shortfalls }
 }
 
 pub fn Findings.has_poor_support(self) -> Bool {
@@ -107,5 +117,8 @@ pub fn Findings.has_poor_support(self) -> Bool {
 }
 
 pub fn Findings.passes(self) -> Bool {
-  not @has_poor_support() and @towers.is_empty() and not @air.channels.is_empty()
+  not @has_poor_support()
+    and @towers.is_empty()
+    and not @air.channels.is_empty()
+    and @shortfalls.is_empty()
 }

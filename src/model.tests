@@ -313,6 +313,48 @@ fn Expected.add_air(edit self, world: World, pieces: [Piece]) {
   }
 }
 
+fn World.air_needed(self, piece: Piece) -> Int {
+  var percent = 0, needed = 0
+  for size in ["", piece.size] {
+    for line in @air_lines {
+      if line.size == size { percent = line.percent }
+    }
+  }
+
+  while 100 * needed < percent * piece.spots.size { needed += 1 }
+  needed
+}
+
+// A layer with both of its neighbors in the list is left out, as it's inside a range.
+fn layer_list(levels: [Int]) -> Text {
+  var text = if levels.size == 1 { "layer " } else { "layers " }
+  for level in levels {
+    if not levels.has(level - 1) {
+      text.add("{if level == levels[0] { "" } else { ", " }}{level + 1}")
+    } else if not levels.has(level + 1) {
+      text.add("-{level + 1}")
+    }
+  }
+
+  text
+}
+
+fn Expected.add_carton_air(edit self, world: World, pieces: [Piece]) {
+  short = pieces.filter(piece => world.air(piece) < world.air_needed(piece))
+  if short.is_empty() { return @lines.push("Carton air: every carton has enough") }
+
+  @faults.push("too little air")
+  @lines.push("Carton air: {counted(short.size, "carton")} with too little")
+  for piece in short.sorted_by(p => (p.level, p.spots[0].y, p.spots[0].x)) {
+    holes = world.holes(piece)
+    levels = short.filter(p => p.spots == piece.spots and world.holes(p) == holes).map(p => p.level)
+    if levels.any(level => level < piece.level) { continue }
+
+    needed = world.air_needed(piece)
+    @lines.push("{piece.name()} in {layer_list(levels)}: {world.air_share(piece)}, needs {needed}")
+  }
+}
+
 fn Expected.add_detail(edit self, world: World, pieces: [Piece]) {
   for level, sheet in world.stack {
     @lines.push("Layer {level + 1}, {sheet.label}:")
@@ -337,6 +379,7 @@ fn expected_for(world: World) -> Expected {
   expected.add_support(world.minimum, pieces)
   expected.add_towers(world.stack.size, pieces)
   expected.add_air(world, pieces)
+  if not world.air_lines.is_empty() { expected.add_carton_air(world, pieces) }
   expected.add_detail(world, pieces)
   faults = expected.faults.join(", ")
   expected.lines.push(if faults.is_empty() { "Result: PASS" } else { "Result: FAIL ({faults})" })
@@ -360,7 +403,7 @@ fn compare_with_model(seed: u64) -> Text {
 
 test "the report matches the model's" (seed: u64) { _ = compare_with_model(seed) }
 
-test "it matches for every combination of the three faults" {
+test "it matches for every combination of the four faults" {
   outcomes = Set.of(List.filled_by(2000, seed => compare_with_model(u64(seed))))
-  expect outcomes.size == 8
+  expect outcomes.size == 16
 }

@@ -8,6 +8,7 @@ import ./layers { Carton, CartonSize }
 import ./plans { Plan }
 import ./support { Support }
 import ./towers { Member, Tower }
+import ./ventilation { Shortfall }
 
 fn section(heading: Str, lines: [Text]) -> Text {
   "{heading}\n" + lines.map(line => "  {line}\n").join("")
@@ -94,14 +95,14 @@ fn support_section(found: Findings) -> Text {
   section("Support: {counted(lines.size, "carton")} with less than {minimum}%", lines)
 }
 
-fn outline_of(member: Member, plan: Plan) -> Rect {
-  plan.stack[member.level].layer.cartons[member.carton].outline
+fn carton_of(member: Member, plan: Plan) -> read Carton {
+  plan.stack[member.level].layer.cartons[member.carton]
 }
 
 fn tower_line(tower: Tower, plan: Plan) -> Text {
   lowest = tower.members[0]
   highest = tower.members[tower.members.size - 1]
-  extent = Rect.around(tower.members.map(member => outline_of(member, plan)))
+  extent = Rect.around(tower.members.map(member => carton_of(member, plan).outline))
   levels = numbered("layer", lowest.level + 1, highest.level + 1)
   "{extent.place()}: {counted(tower.members.size, "carton")} in {levels}"
 }
@@ -161,12 +162,44 @@ fn air_map_section(found: Findings) -> Text {
   section("Air from above (o open, x blocked higher up, # blocked by the bottom layer):", rows)
 }
 
+// Words the members' layers, as in "layer 4" or "layers 1-3, 5, 7".
+fn layer_ranges(members: [Member]) -> Text {
+  var runs = List<(Int, Int)>()
+  for member in members {
+    number = member.level + 1
+    if edit runs.last() is some(run) and run.1 == number - 1 {
+      run.1 = number
+    } else {
+      runs.push((number, number))
+    }
+  }
+
+  ranges = runs.map(((first, last)) => if first == last { "{first}" } else { "{first}-{last}" })
+  "{if members.size == 1 { "layer" } else { "layers" }} {ranges.join(", ")}"
+}
+
+fn shortfall_lines(shortfall: Shortfall, found: Findings) -> List<Text> {
+  lowest = shortfall.members[0]
+  carton = carton_of(lowest, found.plan)
+  air = share(found.carton_air[lowest.level][lowest.carton], carton.outline.area())
+  needed = found.plan.minimum_air.needed(carton)
+  ["{carton_name(carton)} in {layer_ranges(shortfall.members)}: {air}, needs {needed}"]
+}
+
+fn carton_air_section(found: Findings) -> Text {
+  if found.shortfalls.is_empty() { return section("Carton air: every carton has enough", []) }
+  count = found.shortfalls.sum(shortfall => shortfall.members.size)
+  lines = found.shortfalls.flat_map(shortfall => shortfall_lines(shortfall, found))
+  section("Carton air: {counted(count, "carton")} with too little", lines)
+}
+
 fn result_section(found: Findings) -> Text {
   if found.passes() { return section("Result: PASS", []) }
   var faults = List<Text>()
   if found.has_poor_support() { faults.push("poor support") }
   if not found.towers.is_empty() { faults.push("separate towers") }
   if found.air.channels.is_empty() { faults.push("no open air channel") }
+  if not found.shortfalls.is_empty() { faults.push("too little air") }
   section("Result: FAIL ({faults.join(", ")})", [])
 }
 
@@ -203,6 +236,7 @@ pub fn write(found: Findings, with_detail: Bool) -> Text {
     air_map_section(found),
   ]
 
+  if not found.plan.minimum_air.is_empty() { sections.push(carton_air_section(found)) }
   if with_detail {
     for index in 0..found.plan.stack.size { sections.push(detail_section(found, index)) }
   }

@@ -119,3 +119,39 @@ test "any minimum air shows every carton's air, in place of the note" {
   expect detail_section(found, 1)
     .ends_with("    6 on long at row 1, column 1\n    air: 1 of 6 squares (16%)\n")
 }
+
+// One carton with a sixth of its squares in an open channel.
+fn sixth_passes(air_lines: Str) -> Bool { examined([["+o+", "+-+"]], air_lines).passes() }
+
+test "a size's own minimum replaces the one for all sizes, up or down" {
+  expect sixth_passes("minimum air 16%") and not sixth_passes("minimum air 17%")
+  expect sixth_passes("minimum air 17%\nminimum air 16% for long")
+  expect sixth_passes("minimum air 0% for long\nminimum air 100%")
+  expect not sixth_passes("minimum air 17% for long\nminimum air 0%")
+  expect sixth_passes("minimum air 100% for small")
+}
+
+test "cartons share a line if they're alike as stacked, whichever drawing they came from" {
+  found = findings.examine(plans.parse("""
+    pallet 4 x 2
+    minimum support 1%
+    minimum air 26%
+    carton tray 4 x 2
+    layer A
+      +oo+
+      +o-+
+
+    layer B
+      +-o+
+      +oo+
+
+    stack
+      A, B turned 180, A, B, A, B, B turned 180
+    """))
+  expect carton_air_section(found).lines().filter(line => not line.starts_with("    ")) == [
+    "Carton air: 7 cartons with too little",
+    "  tray at row 1, column 1 in layers 1-3, 5, 7: 2 of 8 squares (25%), needs 3",
+    "  tray at row 1, column 1 in layers 4, 6: 2 of 8 squares (25%), needs 3",
+  ]
+  expect result_section(found) == "Result: FAIL (too little air)\n"
+}

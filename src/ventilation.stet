@@ -1,7 +1,9 @@
 // Works out how much air each carton gets through its own holes, and whether that's enough.
 import ./air { Air, are_blockers_of, is_open }
-import ./grid { Pallet, Square }
+import ./grid { Pallet, Rect, Square }
 import ./layers { Carton, Layer }
+import ./support { area_of }
+import ./towers { Member }
 
 pub type AirPercent = Int where 0 <= it <= 100
 
@@ -9,6 +11,12 @@ pub type AirPercent = Int where 0 <= it <= 100
 pub data AirMinimums { for_all: AirPercent? = none, by_size: Map<Text, AirPercent> = Map() }
 
 pub fn AirMinimums.is_empty(self) -> Bool { @for_all is none and @by_size.is_empty() }
+
+// The fewest squares of air that are enough.
+pub fn AirMinimums.needed(self, carton: Carton) -> Int {
+  minimum = (@by_size.get(carton.size.name) else @for_all) else return 0
+  (carton.outline.area() * minimum).ceil_div(100)
+}
 
 // A carton's air is the number of its own holes that every layer leaves clear.
 pub spec fn air_of(carton: Carton, stack: [Frozen<Layer>]) -> Int {
@@ -34,4 +42,66 @@ pub fn of_stack(stack: [Frozen<Layer>], pallet: Pallet, air: Air) -> List<List<I
   })
 
   stack.map(layer => layer.cartons.map(carton => carton.vents.count(vent => open[vent.y][vent.x])))
+}
+
+// A size's own minimum replaces the one for all sizes. Exactly the minimum is enough.
+pub spec fn has_too_little(carton: Carton, stack: [Frozen<Layer>], minimums: AirMinimums) -> Bool {
+  squares = air_of(carton, stack)
+  if minimums.by_size.get(carton.size.name) is some(own) {
+    squares * 100 < own * area_of(carton.outline)
+  } else {
+    minimums.for_all is some(general) and squares * 100 < general * area_of(carton.outline)
+  }
+}
+
+spec fn is_short(member: Member, stack: [Frozen<Layer>], minimums: AirMinimums) -> Bool {
+  member.is_in(stack)
+    and has_too_little(stack[member.level].cartons[member.carton], stack, minimums)
+}
+
+// Lists the cartons with too little air, from the bottom up.
+fn short_members(
+  stack: [Frozen<Layer>],
+  counts: [List<Int>],
+  minimums: AirMinimums,
+) -> List<Member> {
+  proved require has_air_of(counts, stack)
+  claim every member: Member { result.has(member) == is_short(member, stack, minimums) }
+  claim result.all_distinct(member => member)
+
+  var members = List<Member>()
+  for level, layer in stack {
+    for index, carton in layer.cartons {
+      if counts[level][index] < minimums.needed(carton) {
+        members.push(Member { level, carton: index })
+      }
+    }
+  }
+
+  members
+}
+
+// The holes are in reading order, so that it doesn't matter how a carton was drawn or moved.
+data Footprint { outline: Rect, holes: List<Square> }
+
+fn Footprint.of(carton: Carton) -> Footprint {
+  holes = carton.outline.squares().filter(square => carton.vents.has(square))
+  Footprint { outline: carton.outline, holes }
+}
+
+// Cartons with too little air that cover the same squares and have the same holes, from the bottom
+// up.
+pub data Shortfall { members: List<Member> }
+
+// The shortfalls are in the order of their lowest members.
+pub fn shortfalls(
+  stack: [Frozen<Layer>],
+  counts: [List<Int>],
+  minimums: AirMinimums,
+) -> List<Shortfall> {
+  proved require has_air_of(counts, stack)
+
+  short_members(stack, counts, minimums)
+    .group_by(member => Footprint.of(stack[member.level].cartons[member.carton]))
+    .map((_, members) => Shortfall { members })
 }
