@@ -106,7 +106,7 @@ pub fn examine(plan: Plan) -> Findings {
   separate = towers.find(stack, supports)
   flow = air.follow(stack, plan.pallet)
   carton_air = ventilation.of_stack(stack, plan.pallet, flow)
-  shortfalls = ventilation.shortfalls(stack, carton_air, plan.minimum_air)
+  shortfalls = ventilation.shortfalls(stack, carton_air, plan.minimum_air, flow)
   Findings { plan, supports, towers: separate, air: flow, carton_air, shortfalls }
 }
 

@@ -352,6 +352,16 @@ fn Expected.add_carton_air(edit self, world: World, pieces: [Piece]) {
 
     needed = world.air_needed(piece)
     @lines.push("{piece.name()} in {layer_list(levels)}: {world.air_share(piece)}, needs {needed}")
+    if holes.size < needed {
+      @lines.push("too few holes: {counted(holes.size, "square")}")
+    }
+
+    for level in 0..world.stack.size {
+      blocked = holes.count(spot => world.rise(spot) == level)
+      if blocked > 0 {
+        @lines.push("layer {level + 1} blocks {counted(blocked, "square")}")
+      }
+    }
   }
 }
 

@@ -183,7 +183,15 @@ fn shortfall_lines(shortfall: Shortfall, found: Findings) -> List<Text> {
   carton = carton_of(lowest, found.plan)
   air = share(found.carton_air[lowest.level][lowest.carton], carton.outline.area())
   needed = found.plan.minimum_air.needed(carton)
-  ["{carton_name(carton)} in {layer_ranges(shortfall.members)}: {air}, needs {needed}"]
+  place = "{carton_name(carton)} in {layer_ranges(shortfall.members)}"
+  var lines: List<Text> = ["{place}: {air}, needs {needed}"]
+  holes = carton.vents.size
+  if holes < needed { lines.push("  too few holes: {counted(holes, "square")}") }
+  for blockage in shortfall.blockages {
+    lines.push("  layer {blockage.level + 1} blocks {counted(blockage.squares, "square")}")
+  }
+
+  lines
 }
 
 fn carton_air_section(found: Findings) -> Text {

@@ -155,3 +155,20 @@ test "cartons share a line if they're alike as stacked, whichever drawing they c
   ]
   expect result_section(found) == "Result: FAIL (too little air)\n"
 }
+
+test "each blocked hole is put down to the lowest layer that blocks it, from the bottom up" {
+  found =
+    examined([["+o+", "+-+"], ["+o+", "+o+"], ["+-+", "+-+"], ["+-+", "+-+"]], "minimum air 33%")
+  expect carton_air_section(found) == """
+    Carton air: 4 cartons with too little
+      long at row 1, column 1 in layer 1: 0 of 6 squares (0%), needs 2
+        too few holes: 1 square
+        layer 3 blocks 1 square
+      long at row 1, column 1 in layer 2: 0 of 6 squares (0%), needs 2
+        layer 1 blocks 1 square
+        layer 3 blocks 1 square
+      long at row 1, column 1 in layers 3-4: 0 of 6 squares (0%), needs 2
+        too few holes: 0 squares
+
+    """
+}

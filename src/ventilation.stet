@@ -1,5 +1,5 @@
 // Works out how much air each carton gets through its own holes, and whether that's enough.
-import ./air { Air, are_blockers_of, is_open }
+import ./air { Air, are_blockers_of, is_lowest_blocker, is_open }
 import ./grid { Pallet, Rect, Square }
 import ./layers { Carton, Layer }
 import ./support { area_of }
@@ -81,6 +81,18 @@ fn short_members(
   members
 }
 
+// How many of a carton's holes are put down to one layer.
+pub data Blockage { level: Size, squares: Int }
+
+fn blockages(carton: Carton, air: Air) -> List<Blockage> {
+  var counts = Map<Size, Int>()
+  for vent in carton.vents {
+    if air.blockers.get(vent) is some(level) { counts.increment(level) }
+  }
+
+  counts.map((level, squares) => Blockage { level, squares }).sorted_by(blockage => blockage.level)
+}
+
 // The holes are in reading order, so that it doesn't matter how a carton was drawn or moved.
 data Footprint { outline: Rect, holes: List<Square> }
 
@@ -89,19 +101,23 @@ fn Footprint.of(carton: Carton) -> Footprint {
   Footprint { outline: carton.outline, holes }
 }
 
-// Cartons with too little air that cover the same squares and have the same holes, from the bottom
-// up.
-pub data Shortfall { members: List<Member> }
+// Cartons with too little air that cover the same squares and have the same holes, so the same
+// layers block them. Both lists go from the bottom up.
+pub data Shortfall { members: List<Member>, blockages: List<Blockage> }
 
 // The shortfalls are in the order of their lowest members.
 pub fn shortfalls(
   stack: [Frozen<Layer>],
   counts: [List<Int>],
   minimums: AirMinimums,
+  air: Air,
 ) -> List<Shortfall> {
   proved require has_air_of(counts, stack)
 
   short_members(stack, counts, minimums)
     .group_by(member => Footprint.of(stack[member.level].cartons[member.carton]))
-    .map((_, members) => Shortfall { members })
+    .map((_, members) => {
+      lowest = stack[members[0].level].cartons[members[0].carton]
+      Shortfall { members, blockages: blockages(lowest, air) }
+    })
 }
