@@ -30,18 +30,25 @@ pub spec fn has_air_of(counts: [List<Int>], stack: [Frozen<Layer>]) -> Bool {
   }
 }
 
+// An open square in a carton's outline can only be one of its holes. On a fine grid, counting along
+// rows is much faster than looking each hole up.
+fn open_within(outline: Rect, open: [List<Bool>]) -> Int {
+  open[outline.top..outline.bottom].sum(
+    row => row[outline.left..outline.right].count(is_open => is_open)
+  )
+}
+
 // Returns the air of each carton of each layer.
 pub fn of_stack(stack: [Frozen<Layer>], pallet: Pallet, air: Air) -> List<List<Int>> {
   proved require every layer in stack { layer.pallet == pallet }
   proved require are_blockers_of(air.blockers, stack, pallet)
   claim has_air_of(result, stack)
 
-  // On a fine grid, it's much faster to look the holes up in rows than in the map.
   open = List.filled_by(pallet.depth, y => {
     List.filled_by(pallet.width, x => not air.blockers.has(Square { x, y }))
   })
 
-  stack.map(layer => layer.cartons.map(carton => carton.vents.count(vent => open[vent.y][vent.x])))
+  stack.map(layer => layer.cartons.map(carton => open_within(carton.outline, open)))
 }
 
 // A size's own minimum replaces the one for all sizes. Exactly the minimum is enough.
