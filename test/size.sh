@@ -32,6 +32,22 @@ grep -qx 'Result: PASS' out
 plan 1 1 4 4 500000 | "$PROGRAM" > out
 grep -qx 'Cartons: 1000000 in 1000000 layers' out
 
+# The finest grid and the tallest stack again, with every carton short of air.
+short_of_air() {
+  code=0
+  { echo 'minimum air 100%'; plan "$@"; } | "$PROGRAM" > out || code=$?
+  [ "$code" = 1 ]
+  grep -qx 'Result: FAIL (too little air)' out
+}
+
+short_of_air 3 4 400 250 83
+grep -qx 'Carton air: 1992 cartons with too little' out
+[ "$(grep -c 'needs 100000$' out)" = 24 ]
+
+short_of_air 1 1 4 4 500000
+grep -qx 'Carton air: 1000000 cartons with too little' out
+grep -q ' 999998, 1000000: 1 of 16 squares (6%), needs 16$' out
+
 code=0
 plan 3 2 4 5 40000000 | "$PROGRAM" > out 2> err || code=$?
 [ "$code" = 2 ]
