@@ -5,7 +5,7 @@ import ./layers { Layer }
 import ./plans { Plan }
 import ./support { Percent, Support, area_of, covered_under, has_contacts_of, has_counts_of }
 import ./towers { Tower, are_towers_of, holds_together }
-import ./ventilation { AirMinimums, Shortfall, has_air_of, has_too_little }
+import ./ventilation { AirMinimums, Shortfall, are_shortfalls_of, has_air_of, has_too_little }
 
 pub data Findings {
   plan: Plan,
@@ -54,6 +54,18 @@ spec fn nothing_hangs_in_the_air(stack: [Frozen<Layer>]) -> Bool {
   }
 }
 
+// Wherever the plan asks for any air at all, the carton has a hole that air goes right through.
+spec fn nothing_is_sealed_in(stack: [Frozen<Layer>], minimums: AirMinimums) -> Bool {
+  every layer in stack {
+    every carton in layer.cartons {
+      if (minimums.by_size.get(carton.size.name) else minimums.for_all) is some(percent)
+          and percent > 0 {
+        any vent in carton.vents { is_open(stack, vent) }
+      }
+    }
+  }
+}
+
 spec fn all_meet(supports: [List<Support>], minimum: Percent) -> Bool {
   every layer in supports {
     every carton in layer { carton.supported * 100 >= minimum * carton.area }
@@ -80,6 +92,35 @@ proof fn counts_decide_support(
   }
 }
 
+proof fn shortfalls_decide_air(
+  shortfalls: [Shortfall],
+  stack: [Frozen<Layer>],
+  minimums: AirMinimums,
+) {
+  require are_shortfalls_of(shortfalls, stack, minimums)
+  claim (shortfalls.size == 0) == is_well_aired(stack, minimums)
+  claim if is_well_aired(stack, minimums) { nothing_is_sealed_in(stack, minimums) }
+
+  prove every level, layer in stack {
+    every index, carton in layer.cartons {
+      has_too_little(carton, stack, minimums)
+        == ventilation.is_short(towers.Member { level, carton: index }, stack, minimums)
+    }
+  }
+
+  prove if shortfalls.size > 0 {
+    ventilation.is_short(shortfalls[0].members[0], stack, minimums)
+  }
+
+  prove every layer in stack {
+    every carton in layer.cartons {
+      area_of(carton.outline) > 0
+        and (ventilation.air_of(carton, stack) == 0
+          or any vent in carton.vents { is_open(stack, vent) })
+    }
+  }
+}
+
 pub fn examine(plan: Plan) -> Findings {
   proved require every level in plan.stack { level.layer.pallet == plan.pallet }
 
@@ -90,6 +131,10 @@ pub fn examine(plan: Plan) -> Findings {
   claim result.air.channels.is_empty() == not lets_air_through(layers_of(plan), plan.pallet)
   claim result.shortfalls.is_empty() == is_well_aired(layers_of(plan), plan.minimum_air)
   claim if result.passes() { nothing_hangs_in_the_air(layers_of(plan)) }
+  claim if result.passes() { nothing_is_sealed_in(layers_of(plan), plan.minimum_air) }
+
+  // A plan with no minimum air never fails for a carton's air.
+  claim if plan.minimum_air == AirMinimums {} { result.shortfalls.is_empty() }
 
   // What the report lists is about this plan's stack.
   claim identical(result.plan, plan)
@@ -99,6 +144,7 @@ pub fn examine(plan: Plan) -> Findings {
   claim are_channels_of(result.air.channels, layers_of(plan), plan.pallet)
   claim are_blockers_of(result.air.blockers, layers_of(plan), plan.pallet)
   claim has_air_of(result.carton_air, layers_of(plan))
+  claim are_shortfalls_of(result.shortfalls, layers_of(plan), plan.minimum_air)
 
   stack = plan.stack.map(level => level.layer)
   supports = support.of_stack(stack)
@@ -107,6 +153,7 @@ pub fn examine(plan: Plan) -> Findings {
   flow = air.follow(stack, plan.pallet)
   carton_air = ventilation.of_stack(stack, plan.pallet, flow)
   shortfalls = ventilation.shortfalls(stack, carton_air, plan.minimum_air, flow)
+  proof shortfalls_decide_air(shortfalls, stack, plan.minimum_air)
   Findings { plan, supports, towers: separate, air: flow, carton_air, shortfalls }
 }
 

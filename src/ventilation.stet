@@ -1,4 +1,6 @@
 // Works out how much air each carton gets through its own holes, and whether that's enough.
+part proofs/ventilation
+
 import ./air { Air, are_blockers_of, is_lowest_blocker, is_open }
 import ./grid { Pallet, Rect, Square }
 import ./layers { Carton, Layer }
@@ -12,8 +14,21 @@ pub data AirMinimums { for_all: AirPercent? = none, by_size: Map<Text, AirPercen
 
 pub fn AirMinimums.is_empty(self) -> Bool { @for_all is none and @by_size.is_empty() }
 
+// A size's own minimum replaces the one for all sizes. Exactly the minimum is enough.
+pub spec fn AirMinimums.is_missed(self, carton: Carton, squares: Int) -> Bool {
+  if @by_size.get(carton.size.name) is some(own) {
+    squares * 100 < own * area_of(carton.outline)
+  } else {
+    @for_all is some(general) and squares * 100 < general * area_of(carton.outline)
+  }
+}
+
 // The fewest squares of air that are enough.
 pub fn AirMinimums.needed(self, carton: Carton) -> Int {
+  claim every squares: Int {
+    if squares >= 0 { (squares < result) == @is_missed(carton, squares) }
+  }
+
   minimum = (@by_size.get(carton.size.name) else @for_all) else return 0
   (carton.outline.area() * minimum).ceil_div(100)
 }
@@ -30,9 +45,23 @@ pub spec fn has_air_of(counts: [List<Int>], stack: [Frozen<Layer>]) -> Bool {
   }
 }
 
+spec fn has_room_for(rows: [List<Bool>], outline: Rect) -> Bool {
+  0 <= outline.top
+    and outline.bottom <= rows.size
+    and 0 <= outline.left
+    and every row in rows { outline.right <= row.size }
+}
+
+spec fn marks_within(outline: Rect, rows: [List<Bool>]) -> Int {
+  if not has_room_for(rows, outline) { return 0 }
+  rows[outline.top..outline.bottom].sum(row => row[outline.left..outline.right].count(mark => mark))
+}
+
 // An open square in a carton's outline can only be one of its holes. On a fine grid, counting along
 // rows is much faster than looking each hole up.
 fn open_within(outline: Rect, open: [List<Bool>]) -> Int {
+  claim if has_room_for(open, outline) { result == marks_within(outline, open) }
+
   open[outline.top..outline.bottom].sum(
     row => row[outline.left..outline.right].count(is_open => is_open)
   )
@@ -48,20 +77,24 @@ pub fn of_stack(stack: [Frozen<Layer>], pallet: Pallet, air: Air) -> List<List<I
     List.filled_by(pallet.width, x => not air.blockers.has(Square { x, y }))
   })
 
+  prove marks_open_squares(open, stack, pallet)
+  prove every level, layer in stack {
+    every index, carton in layer.cartons {
+      has_room_for(open, carton.outline)
+        and marks_within(carton.outline, open) == air_of(carton, stack)
+    }
+  } by {
+    open_squares_are_air(open, stack, level, index)
+  }
+
   stack.map(layer => layer.cartons.map(carton => open_within(carton.outline, open)))
 }
 
-// A size's own minimum replaces the one for all sizes. Exactly the minimum is enough.
 pub spec fn has_too_little(carton: Carton, stack: [Frozen<Layer>], minimums: AirMinimums) -> Bool {
-  squares = air_of(carton, stack)
-  if minimums.by_size.get(carton.size.name) is some(own) {
-    squares * 100 < own * area_of(carton.outline)
-  } else {
-    minimums.for_all is some(general) and squares * 100 < general * area_of(carton.outline)
-  }
+  minimums.is_missed(carton, air_of(carton, stack))
 }
 
-spec fn is_short(member: Member, stack: [Frozen<Layer>], minimums: AirMinimums) -> Bool {
+pub spec fn is_short(member: Member, stack: [Frozen<Layer>], minimums: AirMinimums) -> Bool {
   member.is_in(stack)
     and has_too_little(stack[member.level].cartons[member.carton], stack, minimums)
 }
@@ -78,7 +111,20 @@ fn short_members(
 
   var members = List<Member>()
   for level, layer in stack {
+    invariant members.all_distinct(member => member)
+    invariant every member: Member {
+      members.has(member) == (member.level < level and is_short(member, stack, minimums))
+    }
+
     for index, carton in layer.cartons {
+      invariant members.all_distinct(member => member)
+      invariant every member: Member {
+        members.has(member)
+          == ((member.level < level or (member.level == level and member.carton < index))
+            and is_short(member, stack, minimums))
+      }
+
+      prove counts[level][index] == air_of(carton, stack) and counts[level][index] >= 0
       if counts[level][index] < minimums.needed(carton) {
         members.push(Member { level, carton: index })
       }
@@ -91,19 +137,70 @@ fn short_members(
 // How many of a carton's holes are put down to one layer.
 pub data Blockage { level: Size, squares: Int }
 
+spec fn blocked_by(level: Size, carton: Carton, stack: [Frozen<Layer>]) -> Int {
+  carton.vents.keys().count(vent => is_lowest_blocker(stack, level, vent))
+}
+
+// Each layer that's the lowest to block any of the holes is listed once, from the bottom up, with
+// the number of those holes. With the carton's air, they add up to all of its holes.
+spec fn are_blockages_of(blockages: [Blockage], carton: Carton, stack: [Frozen<Layer>]) -> Bool {
+  every blockage in blockages {
+    blockage.squares > 0 and blockage.squares == blocked_by(blockage.level, carton, stack)
+  }
+    and every level: Size {
+      if blocked_by(level, carton, stack) > 0 {
+        any blockage in blockages { blockage.level == level }
+      }
+    }
+    and every j in 0..blockages.size {
+      every i in 0..j { blockages[i].level < blockages[j].level }
+    }
+    and air_of(carton, stack) + blockages.sum(blockage => blockage.squares) == carton.vents.size
+}
+
 fn blockages(carton: Carton, air: Air) -> List<Blockage> {
+  claim are_tallies_of(result, carton.vents.keys(), air.blockers)
+
+  vents = carton.vents.keys()
   var counts = Map<Size, Int>()
-  for vent in carton.vents {
+  for at, vent in vents {
+    invariant every level: Size {
+      (counts.get(level) else 0) == vents[..at].count(done => air.blockers.get(done) == level)
+    }
+
+    invariant every _, count in counts { 0 < count <= at }
+    invariant counts.values().sum() == vents[..at].count(done => air.blockers.has(done))
+
     if air.blockers.get(vent) is some(level) { counts.increment(level) }
   }
 
-  counts.map((level, squares) => Blockage { level, squares }).sorted_by(blockage => blockage.level)
+  var found = counts.map((level, squares) => Blockage { level, squares })
+  spec unsorted = found
+  prove every level, _ in counts {
+    any blockage in found { blockage.level == level }
+  }
+
+  prove found.all_distinct(blockage => blockage.level)
+  prove found.sum(blockage => blockage.squares) == counts.values().sum()
+  found.sort_by(blockage => blockage.level)
+  proof permutation_has_same_items(found, unsorted)
+  proof permutation_distinct(found, unsorted, blockage => blockage.level)
+  proof permutation_sum(found, unsorted, blockage => blockage.squares)
+  found
 }
 
 // The holes are in reading order, so that it doesn't matter how a carton was drawn or moved.
 data Footprint { outline: Rect, holes: List<Square> }
 
+spec fn Footprint.is_of(self, carton: Carton) -> Bool {
+  @outline == carton.outline
+    and is_in_reading_order(@holes)
+    and every square: Square { @holes.has(square) == carton.vents.has(square) }
+}
+
 fn Footprint.of(carton: Carton) -> Footprint {
+  claim result.is_of(carton)
+
   holes = carton.outline.squares().filter(square => carton.vents.has(square))
   Footprint { outline: carton.outline, holes }
 }
@@ -111,6 +208,98 @@ fn Footprint.of(carton: Carton) -> Footprint {
 // Cartons with too little air that cover the same squares and have the same holes, so the same
 // layers block them. Both lists go from the bottom up.
 pub data Shortfall { members: List<Member>, blockages: List<Blockage> }
+
+spec fn are_alike(a: Carton, b: Carton) -> Bool {
+  a.outline == b.outline and every square: Square { a.vents.has(square) == b.vents.has(square) }
+}
+
+spec fn carton_of(member: Member, stack: [Frozen<Layer>]) -> Carton {
+  stack[member.level].cartons[member.carton]
+}
+
+fn group_alike(members: [Member], stack: [Frozen<Layer>]) -> List<List<Member>> {
+  proved require members.all_distinct(member => member)
+    and every member in members { member.is_in(stack) }
+  claim every group in result {
+    group.size > 0
+      and group.all_distinct(member => member)
+      and every member in group { members.has(member) }
+  }
+
+  claim every member in members {
+    any group in result { group.has(member) }
+  }
+
+  claim every i, one in result {
+    every j, other in result {
+      every a in one {
+        every b in other {
+          (i == j) == are_alike(carton_of(a, stack), carton_of(b, stack))
+        }
+      }
+    }
+  }
+
+  var groups = Map<Footprint, List<Member>>()
+  for at, member in members {
+    invariant every footprint, group in groups {
+      group.size > 0 and group.all_distinct(done => done) and every done in group {
+        members[..at].has(done) and footprint.is_of(carton_of(done, stack))
+      }
+    }
+
+    invariant every done in members[..at] {
+      any _, group in groups { group.has(done) }
+    }
+
+    footprint = Footprint.of(stack[member.level].cartons[member.carton])
+    prove not members[..at].has(member)
+    groups.get_or_insert(footprint, []).push(member)
+  }
+
+  prove every first, one in groups {
+    every second, other in groups {
+      every a in one {
+        every b in other {
+          (first == second) == are_alike(carton_of(a, stack), carton_of(b, stack))
+        }
+      }
+    }
+  } by {
+    footprints_match(first, second, carton_of(a, stack), carton_of(b, stack))
+  }
+
+  groups.values()
+}
+
+// Each carton with too little air is listed once, and no other is. Two share a shortfall exactly
+// when they're alike.
+pub spec fn are_shortfalls_of(
+  shortfalls: [Shortfall],
+  stack: [Frozen<Layer>],
+  minimums: AirMinimums,
+) -> Bool {
+  every shortfall in shortfalls {
+    shortfall.members.size > 0
+      and shortfall.members.all_distinct(member => member)
+      and every member in shortfall.members { is_short(member, stack, minimums) }
+      and are_blockages_of(shortfall.blockages, carton_of(shortfall.members[0], stack), stack)
+  }
+    and every member: Member {
+      if is_short(member, stack, minimums) {
+        any shortfall in shortfalls { shortfall.members.has(member) }
+      }
+    }
+    and every i, one in shortfalls {
+      every j, other in shortfalls {
+        every a in one.members {
+          every b in other.members {
+            (i == j) == are_alike(carton_of(a, stack), carton_of(b, stack))
+          }
+        }
+      }
+    }
+}
 
 // The shortfalls are in the order of their lowest members.
 pub fn shortfalls(
@@ -120,11 +309,21 @@ pub fn shortfalls(
   air: Air,
 ) -> List<Shortfall> {
   proved require has_air_of(counts, stack)
+  proved require every layer in stack { are_blockers_of(air.blockers, stack, layer.pallet) }
+  claim are_shortfalls_of(result, stack, minimums)
 
-  short_members(stack, counts, minimums)
-    .group_by(member => Footprint.of(stack[member.level].cartons[member.carton]))
-    .map((_, members) => {
-      lowest = stack[members[0].level].cartons[members[0].carton]
-      Shortfall { members, blockages: blockages(lowest, air) }
-    })
+  short = short_members(stack, counts, minimums)
+  groups = group_alike(short, stack)
+  groups.map(members => {
+    layer = stack[members[0].level]
+    blocked = blockages(layer.cartons[members[0].carton], air)
+    proof tallies_are_blockages(
+      blocked,
+      layer.cartons[members[0].carton],
+      air.blockers,
+      stack,
+      layer.pallet,
+    )
+    Shortfall { members, blockages: blocked }
+  })
 }

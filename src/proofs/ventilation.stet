@@ -1,0 +1,163 @@
+part of ventilation
+
+proof fn row_counts_squares(row: [Bool], squares: [Square], y: Int, left: Int, right: Int) {
+  require 0 <= left <= right <= row.size, squares.all_distinct(square => square)
+  require every x in left..right {
+    row[x] == any square in squares { square.x == x and square.y == y }
+  }
+
+  decreases right - left
+  claim row[left..right].count(mark => mark)
+    == squares.count(square => square.y == y and left <= square.x < right)
+
+  if left < right {
+    row_counts_squares(row, squares, y, left, right - 1)
+    counted_once(squares, right - 1, y)
+    prove squares.count(square => square.y == y and left <= square.x < right)
+      == squares.count(square => square.y == y and left <= square.x < right - 1)
+        + squares.count(square => square.x == right - 1 and square.y == y)
+  }
+}
+
+proof fn counted_once(squares: [Square], x: Int, y: Int) {
+  require squares.all_distinct(square => square)
+  claim squares.count(square => square.x == x and square.y == y)
+    == if (any square in squares { square.x == x and square.y == y }) { 1 } else { 0 }
+}
+
+// If the marks in an outline are at just these squares, counting along its rows counts each once.
+proof fn rows_count_squares(rows: [List<Bool>], squares: [Square], outline: Rect, bottom: Int) {
+  require has_room_for(rows, outline), outline.top <= bottom <= outline.bottom
+  require squares.all_distinct(square => square), every square in squares { outline.has(square) }
+  require every y in outline.top..outline.bottom {
+    every x in outline.left..outline.right {
+      rows[y][x] == any square in squares { square.x == x and square.y == y }
+    }
+  }
+
+  decreases bottom - outline.top
+  claim rows[outline.top..bottom].sum(row => row[outline.left..outline.right].count(mark => mark))
+    == squares.count(square => square.y < bottom)
+
+  if outline.top < bottom {
+    rows_count_squares(rows, squares, outline, bottom - 1)
+    row_counts_squares(rows[bottom - 1], squares, bottom - 1, outline.left, outline.right)
+    prove squares.count(square => square.y < bottom)
+      == squares.count(square => square.y < bottom - 1) + squares.count(
+        square => square.y == bottom - 1 and outline.left <= square.x < outline.right
+      )
+  }
+}
+
+spec fn marks_open_squares(rows: [List<Bool>], stack: [Frozen<Layer>], pallet: Pallet) -> Bool {
+  rows.size == pallet.depth and every y, row in rows {
+    row.size == pallet.width and every x, mark in row { mark == is_open(stack, Square { x, y }) }
+  }
+}
+
+// An open square in a carton's outline can only be one of its holes.
+proof fn open_squares_are_air(
+  open: [List<Bool>],
+  stack: [Frozen<Layer>],
+  level: Size,
+  index: Size,
+) {
+  require level < stack.size, index < stack[level].cartons.size
+  require marks_open_squares(open, stack, stack[level].pallet)
+  claim has_room_for(open, stack[level].cartons[index].outline)
+  claim marks_within(stack[level].cartons[index].outline, open)
+    == air_of(stack[level].cartons[index], stack)
+
+  carton = stack[level].cartons[index]
+  holes = carton.vents.keys().filter(vent => is_open(stack, vent))
+  prove holes.all_distinct(hole => hole)
+  prove every square: Square {
+    holes.has(square) == (carton.outline.has(square) and is_open(stack, square))
+  }
+
+  prove every y in carton.outline.top..carton.outline.bottom {
+    every x in carton.outline.left..carton.outline.right {
+      open[y][x] == holes.has(Square { x, y })
+    }
+  }
+
+  rows_count_squares(open, holes, carton.outline, carton.outline.bottom)
+  prove holes.count(square => square.y < carton.outline.bottom) == holes.size
+}
+
+spec fn are_tallies_of(
+  blockages: [Blockage],
+  holes: [Square],
+  blockers: Map<Square, Size>,
+) -> Bool {
+  every blockage in blockages {
+    blockage.squares > 0
+      and blockage.squares == holes.count(hole => blockers.get(hole) == blockage.level)
+  }
+    and every level: Size {
+      if holes.count(hole => blockers.get(hole) == level) > 0 {
+        any blockage in blockages { blockage.level == level }
+      }
+    }
+    and every j in 0..blockages.size {
+      every i in 0..j { blockages[i].level < blockages[j].level }
+    }
+    and blockages.sum(blockage => blockage.squares) == holes.count(hole => blockers.has(hole))
+}
+
+proof fn tallies_are_blockages(
+  blockages: [Blockage],
+  carton: Carton,
+  blockers: Map<Square, Size>,
+  stack: [Frozen<Layer>],
+  pallet: Pallet,
+) {
+  require are_blockers_of(blockers, stack, pallet), pallet.holds(carton.outline)
+  require are_tallies_of(blockages, carton.vents.keys(), blockers)
+  claim are_blockages_of(blockages, carton, stack)
+
+  prove every level: Size {
+    every vent in carton.vents.keys() {
+      (blockers.get(vent) == level) == is_lowest_blocker(stack, level, vent)
+    }
+  }
+
+  prove every vent in carton.vents.keys() { blockers.has(vent) == not is_open(stack, vent) }
+  prove every level: Size {
+    carton.vents.keys().count(vent => blockers.get(vent) == level)
+      == blocked_by(level, carton, stack)
+  }
+
+  prove air_of(carton, stack) + carton.vents.keys().count(vent => blockers.has(vent))
+    == carton.vents.size
+}
+
+spec fn is_in_reading_order(squares: [Square]) -> Bool {
+  every j in 0..squares.size {
+    every i in 0..j { squares[i].is_before(squares[j]) }
+  }
+}
+
+proof fn reading_order_is_unique(a: [Square], b: [Square]) {
+  require is_in_reading_order(a), is_in_reading_order(b)
+  require every square: Square { a.has(square) == b.has(square) }
+  decreases a.size
+  claim a == b
+
+  prove if b.size > 0 { a.has(b[0]) }
+
+  if a.size > 0 {
+    prove b.has(a[0])
+    prove a[0] == b[0]
+    prove every square in a[1..] { square != a[0] and b.has(square) and b[1..].has(square) }
+    prove every square in b[1..] { square != b[0] and a.has(square) and a[1..].has(square) }
+    reading_order_is_unique(a[1..], b[1..])
+  }
+}
+
+proof fn footprints_match(first: Footprint, second: Footprint, a: Carton, b: Carton) {
+  require first.is_of(a), second.is_of(b)
+  claim (first == second) == are_alike(a, b)
+
+  if are_alike(a, b) { reading_order_is_unique(first.holes, second.holes) }
+}
