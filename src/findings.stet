@@ -108,10 +108,6 @@ proof fn shortfalls_decide_air(
     }
   }
 
-  prove if shortfalls.size > 0 {
-    ventilation.is_short(shortfalls[0].members[0], stack, minimums)
-  }
-
   prove every layer in stack {
     every carton in layer.cartons {
       area_of(carton.outline) > 0

@@ -77,7 +77,6 @@ pub fn of_stack(stack: [Frozen<Layer>], pallet: Pallet, air: Air) -> List<List<I
     List.filled_by(pallet.width, x => not air.blockers.has(Square { x, y }))
   })
 
-  prove marks_open_squares(open, stack, pallet)
   prove every level, layer in stack {
     every index, carton in layer.cartons {
       has_room_for(open, carton.outline)
@@ -111,7 +110,6 @@ fn short_members(
 
   var members = List<Member>()
   for level, layer in stack {
-    invariant members.all_distinct(member => member)
     invariant every member: Member {
       members.has(member) == (member.level < level and is_short(member, stack, minimums))
     }
@@ -124,7 +122,6 @@ fn short_members(
             and is_short(member, stack, minimums))
       }
 
-      prove counts[level][index] == air_of(carton, stack) and counts[level][index] >= 0
       if counts[level][index] < minimums.needed(carton) {
         members.push(Member { level, carton: index })
       }

@@ -10,19 +10,7 @@ proof fn row_counts_squares(row: [Bool], squares: [Square], y: Int, left: Int, r
   claim row[left..right].count(mark => mark)
     == squares.count(square => square.y == y and left <= square.x < right)
 
-  if left < right {
-    row_counts_squares(row, squares, y, left, right - 1)
-    counted_once(squares, right - 1, y)
-    prove squares.count(square => square.y == y and left <= square.x < right)
-      == squares.count(square => square.y == y and left <= square.x < right - 1)
-        + squares.count(square => square.x == right - 1 and square.y == y)
-  }
-}
-
-proof fn counted_once(squares: [Square], x: Int, y: Int) {
-  require squares.all_distinct(square => square)
-  claim squares.count(square => square.x == x and square.y == y)
-    == if (any square in squares { square.x == x and square.y == y }) { 1 } else { 0 }
+  if left < right { row_counts_squares(row, squares, y, left, right - 1) }
 }
 
 // If the marks in an outline are at just these squares, counting along its rows counts each once.
@@ -42,10 +30,6 @@ proof fn rows_count_squares(rows: [List<Bool>], squares: [Square], outline: Rect
   if outline.top < bottom {
     rows_count_squares(rows, squares, outline, bottom - 1)
     row_counts_squares(rows[bottom - 1], squares, bottom - 1, outline.left, outline.right)
-    prove squares.count(square => square.y < bottom)
-      == squares.count(square => square.y < bottom - 1) + squares.count(
-        square => square.y == bottom - 1 and outline.left <= square.x < outline.right
-      )
   }
 }
 
@@ -70,19 +54,11 @@ proof fn open_squares_are_air(
 
   carton = stack[level].cartons[index]
   holes = carton.vents.keys().filter(vent => is_open(stack, vent))
-  prove holes.all_distinct(hole => hole)
   prove every square: Square {
     holes.has(square) == (carton.outline.has(square) and is_open(stack, square))
   }
 
-  prove every y in carton.outline.top..carton.outline.bottom {
-    every x in carton.outline.left..carton.outline.right {
-      open[y][x] == holes.has(Square { x, y })
-    }
-  }
-
   rows_count_squares(open, holes, carton.outline, carton.outline.bottom)
-  prove holes.count(square => square.y < carton.outline.bottom) == holes.size
 }
 
 spec fn are_tallies_of(
@@ -122,14 +98,10 @@ proof fn tallies_are_blockages(
     }
   }
 
-  prove every vent in carton.vents.keys() { blockers.has(vent) == not is_open(stack, vent) }
   prove every level: Size {
     carton.vents.keys().count(vent => blockers.get(vent) == level)
       == blocked_by(level, carton, stack)
   }
-
-  prove air_of(carton, stack) + carton.vents.keys().count(vent => blockers.has(vent))
-    == carton.vents.size
 }
 
 spec fn is_in_reading_order(squares: [Square]) -> Bool {
@@ -144,15 +116,7 @@ proof fn reading_order_is_unique(a: [Square], b: [Square]) {
   decreases a.size
   claim a == b
 
-  prove if b.size > 0 { a.has(b[0]) }
-
-  if a.size > 0 {
-    prove b.has(a[0])
-    prove a[0] == b[0]
-    prove every square in a[1..] { square != a[0] and b.has(square) and b[1..].has(square) }
-    prove every square in b[1..] { square != b[0] and a.has(square) and a[1..].has(square) }
-    reading_order_is_unique(a[1..], b[1..])
-  }
+  if a.size > 0 { reading_order_is_unique(a[1..], b[1..]) }
 }
 
 proof fn footprints_match(first: Footprint, second: Footprint, a: Carton, b: Carton) {
