@@ -1,18 +1,19 @@
 # Pallet Layer Pattern Checker
 
 `palletcheck` reads drawings of a pallet's layers and a stacking list. It reports carton counts, poorly
-supported cartons, towers that nothing ties together, and the air channels that run from bottom to top.
+supported cartons, towers that nothing ties together, the air channels that run from bottom to top, and
+the cartons that get too little of that air.
 
     stet release -o out/palletcheck                    # builds it
     out/palletcheck examples/interlocked.plan          # passes
     out/palletcheck examples/columns.plan              # fails: ten separate towers
     out/palletcheck --detail < examples/faulty.plan    # also lists what each carton rests on
 
-It exits with 0 if the stack passes, and with 1 if it has a poorly supported carton, separate towers or
-no open air channel. It exits with 2 if the plan can't be read or has a mistake, which it places by line
-(and in a drawing by column), and with 3 if the report can't be written. A stack of more than a million
-cartons counts as a mistake, and so does one of more than 200 million squares (the pallet's squares times
-the layers).
+It exits with 0 if the stack passes, and with 1 if it has a poorly supported carton, separate towers, no
+open air channel or a carton with too little air. It exits with 2 if the plan can't be read or has a
+mistake, which it places by line (and in a drawing by column), and with 3 if the report can't be written.
+A stack of more than a million cartons counts as a mistake, and so does one of more than 200 million
+squares (the pallet's squares times the layers).
 
 Any other code means that there's no verdict. 102 is for running out of memory, unless the system kills
 the program first. That takes huge drawings, or very long names or lists of moves in a very tall stack,
@@ -43,6 +44,14 @@ since the report repeats them for each layer. 141 means that the report's reader
 
 Sizes are width x depth, in grid squares. Declare as many cartons and draw as many layers as you need.
 
+**A minimum for each carton's air** is optional, and goes anywhere among the declarations:
+
+    minimum air 5%
+    minimum air 10% for A15C
+
+The first is for all sizes. The second replaces it, up or down, for one declared size. A size that neither
+covers has no minimum. Each is a whole percentage from 0 to 100, and can be given only once.
+
 **In a drawing, each character is one square.** Each carton has its own outline of `+`, `-` and `|`, drawn
 on its outermost squares, so neighbors don't share lines. It has to match a declared size, either way
 round. `o` is a vent hole through the carton, anywhere but on a corner, and `.` is a square with no
@@ -62,6 +71,20 @@ between them. `repeat N:` stacks the rest of its line N times. After a layer's n
   side doesn't tie cartons together.
 - **An air channel** is a patch of squares that have a hole or no carton in every layer. Air only goes
   straight up.
+- **A carton's air** is the number of its own hole squares that lie in an open channel, out of all its
+  squares. A bare gap beside it gives it nothing. Exactly the minimum is enough.
+
+With no `minimum air` line, the report only notes how many cartons get no air at all. With any, even 0%,
+it gives each layer's `Least air`, `--detail` gives each carton's air, and a section lists those with too
+little:
+
+    Carton air: 5 cartons with too little
+      half at row 1, column 1 in layers 1-3, 5, 7: 1 of 6 squares (16%), needs 3
+        too few holes: 2 squares
+        layer 4 blocks 1 square
+
+`needs` is the fewest squares that would be enough. `too few holes` means that no restacking can help.
+Each blocked hole is put down to the lowest layer that blocks it, below the carton or above.
 
 Rows and columns count from 1 at the top left, after any turn or mirror. A carton is named by its top
 left square. `--detail` draws each layer as it's stacked.
@@ -78,10 +101,11 @@ These are proved for every run that finishes. That the program never crashes or 
 | Support | A carton's support is exactly the number of its squares that the layer below covers. It's poor exactly when that's under the minimum, with no rounding. It rests on just the cartons that it overlaps, by the exact number of squares on each, and bridges exactly when there are two or more. | The percentages and totals in the report. |
 | Towers | None are found exactly when the stack has one layer, or chains of cartons resting on each other join it all. Otherwise each carton is in just one tower, and two share one exactly when such a chain joins them. The top is found to be untied exactly when a layer above the bottom one has two or more cartons, and no carton there or higher bridges. | Printing the note about an untied top. |
 | Air | A square is in a channel exactly when every layer leaves it clear, and then in just one. Two share a channel exactly when a path of such squares joins them, side to side. Each other square is put down to the lowest layer that blocks it. | Whether a channel is called "through vent holes". |
-| The verdict | A stack passes exactly when it has no carton under the minimum, no separate towers, and a square that's clear all the way up. So none passes with a carton that hangs in the air. The exit code is then 0, and otherwise 1, unless the report can't be written, which gives 3. With 0 or 1, the whole report was printed, and it ends in `Result: PASS` exactly with 0. A plan that can't be read or is refused gives 2. | Reading the file and the options, and that a correct plan is accepted as a whole. The rest of the report's text, including its order and its drawings. |
+| A carton's air | It's exactly the number of the carton's own holes that every layer leaves clear. It's too little exactly when it's under the size's minimum, with no rounding, and `needs` is the fewest squares that aren't. The list that's made for the report has each such carton once, and no other. Two share an entry exactly when they cover the same squares and have the same holes. An entry puts each blocked hole down to just the lowest layer that blocks it. | Reading the `minimum air` lines. Printing that list, with its order, its ranges of layers and `too few holes`. The percentages, `Least air` and the note on cartons with no air. |
+| The verdict | A stack passes exactly when it has no carton under the minimum support, no separate towers, a square that's clear all the way up, and no carton with too little air. So none passes with a carton that hangs in the air, or with one that gets no air though its minimum is above 0%. The exit code is then 0, and otherwise 1, unless the report can't be written, which gives 3. With 0 or 1, the whole report was printed, and it ends in `Result: PASS` exactly with 0. A plan that can't be read or is refused gives 2. | Reading the file and the options, and that a correct plan is accepted as a whole. The rest of the report's text, including its order and its drawings. |
 
 The proofs take the claims of Stet's own libraries as given. No rule depends on a check at run time.
 
 For the rest, whole reports are compared with those of a separate, plain model on thousands of generated
 plans, and damaged plans have to be checked or refused with no crash. The built program is run on the
-tallest stacks that are allowed, on a 1 mm grid and on a tiny one.
+tallest stacks that are allowed, on a 1 mm grid and on a tiny one, with and without a minimum air.
