@@ -1,15 +1,19 @@
 # Notes
 
 ## Open questions
-None.
+- May a carton with nothing at all under it pass, if its minimum support is 0% or its size has none?
+  Those minimums would let it, but rule 4 says that it never passes, and the ticket that allowed them
+  doesn't mention that rule. So the rule stands: such a carton is listed with `needs 1`, and fails the
+  stack for poor support. One square under it is enough.
 
 ## Rules that must always hold
 1. Every outline that I draw is counted as one carton of a size that I declared, or my plan is refused.
    No mark is ignored.
 2. Turning or mirroring a layer never loses, resizes or overlaps a carton, and its holes move with it.
 3. A carton's support is exactly the number of its squares that lie on a carton of the layer below.
-4. A carton is called poorly supported exactly when it's under my minimum, with no rounding. One that
-   hangs in the air never passes.
+4. A carton is called poorly supported exactly when it's under its size's minimum, with no rounding, or
+   hangs in the air, and then it's listed exactly once. One that hangs in the air never passes, even
+   with a minimum of 0% or none.
 5. Cartons are in the same tower exactly when a chain of cartons, each resting on or under the next,
    joins them.
 6. An air channel is called open only if every layer leaves it clear, and no open one is missed. None
@@ -29,10 +33,12 @@ None.
   layer above the last one with a bridging carton has two or more cartons.
 - A square with a vent hole gives and takes support like any other.
 - Nothing overhangs the pallet, so a layer can take a quarter turn only on a square one.
-- The minimum support is a whole percentage from 1 to 100, and a minimum air one from 0 to 100.
-  Percentages in the report are rounded down.
-- A `minimum air` line can come before the size that it names. A second one for all sizes, or for the
-  same size, is a mistake even if it gives the same percentage.
+- Percentages in the report are rounded down.
+- A `minimum` line can come before the size that it names. A second one of the same kind for all sizes,
+  or for the same size, is a mistake even if it gives the same percentage.
+- The support heading gives no percentage if any `minimum support` line names a size, even one that
+  isn't stacked. Under a plain `minimum support 0%`, cartons that hang in the air are headed
+  `with too little`, since `with less than 0%` would be false.
 - A strip of pallet that no layer covers is a channel, even at the edge, but gives no carton any air.
 - `Least air` covers all of a layer's cartons, even those of a size with no minimum.
 - Cartons with too little air share a line exactly when, as stacked, they cover the same squares and
