@@ -1,11 +1,12 @@
 // Runs every check on a plan's stack, and decides whether it passes.
 import ./air { Air, are_blockers_of, are_channels_of, is_open }
-import ./grid { Pallet, Square }
+import ./grid { Pallet, Square, area_of }
 import ./layers { Layer }
+import ./minimums { Minimums }
 import ./plans { Plan }
-import ./support { Percent, Support, area_of, covered_under, has_contacts_of, has_counts_of }
+import ./support { Percent, Support, covered_under, has_contacts_of, has_counts_of }
 import ./towers { Tower, are_towers_of, holds_together }
-import ./ventilation { AirMinimums, Shortfall, are_shortfalls_of, has_air_of, has_too_little }
+import ./ventilation { Shortfall, are_shortfalls_of, has_air_of, has_too_little }
 
 pub data Findings {
   plan: Plan,
@@ -32,7 +33,7 @@ spec fn lets_air_through(stack: [Frozen<Layer>], pallet: Pallet) -> Bool {
   any square: Square { pallet.deck().has(square) and is_open(stack, square) }
 }
 
-spec fn is_well_aired(stack: [Frozen<Layer>], minimums: AirMinimums) -> Bool {
+spec fn is_well_aired(stack: [Frozen<Layer>], minimums: Minimums) -> Bool {
   every layer in stack {
     every carton in layer.cartons { not has_too_little(carton, stack, minimums) }
   }
@@ -55,7 +56,7 @@ spec fn nothing_hangs_in_the_air(stack: [Frozen<Layer>]) -> Bool {
 }
 
 // Wherever the plan asks for any air at all, the carton has a hole that air goes right through.
-spec fn nothing_is_sealed_in(stack: [Frozen<Layer>], minimums: AirMinimums) -> Bool {
+spec fn nothing_is_sealed_in(stack: [Frozen<Layer>], minimums: Minimums) -> Bool {
   every layer in stack {
     every carton in layer.cartons {
       if (minimums.by_size.get(carton.size.name) else minimums.for_all) is some(percent)
@@ -95,7 +96,7 @@ proof fn counts_decide_support(
 proof fn shortfalls_decide_air(
   shortfalls: [Shortfall],
   stack: [Frozen<Layer>],
-  minimums: AirMinimums,
+  minimums: Minimums,
 ) {
   require are_shortfalls_of(shortfalls, stack, minimums)
   claim (shortfalls.size == 0) == is_well_aired(stack, minimums)
@@ -130,7 +131,7 @@ pub fn examine(plan: Plan) -> Findings {
   claim if result.passes() { nothing_is_sealed_in(layers_of(plan), plan.minimum_air) }
 
   // A plan with no minimum air never fails for a carton's air.
-  claim if plan.minimum_air == AirMinimums {} { result.shortfalls.is_empty() }
+  claim if plan.minimum_air == Minimums {} { result.shortfalls.is_empty() }
 
   // What the report lists is about this plan's stack.
   claim identical(result.plan, plan)

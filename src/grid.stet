@@ -18,6 +18,10 @@ pub fn Rect.depth(self) -> Int { @bottom - @top }
 pub fn Rect.area(self) -> Int { @width() * @depth() }
 pub fn Rect.corner(self) -> Square { Square { x: @left, y: @top } }
 
+pub spec fn area_of(outline: Rect) -> Int {
+  (outline.right - outline.left) * (outline.bottom - outline.top)
+}
+
 pub fn Rect.has(self, square: Square) -> Bool {
   @left <= square.x < @right and @top <= square.y < @bottom
 }

@@ -2,9 +2,9 @@
 import ./drawing
 import ./grid { Length, Pallet }
 import ./layers { CartonSize, Layer, Side, find_size }
+import ./minimums { Minimums, Percent }
 import ./moves { Move, Patterns }
-import ./support { Percent }
-import ./ventilation { AirMinimums, AirPercent }
+import ./support
 
 // No real pallet comes near these. They stop a mistyped repeat from using up the machine's memory,
 // or from running for hours.
@@ -16,8 +16,8 @@ pub data Level { label: Text, layer: Frozen<Layer> }
 
 pub data Plan {
   pallet: Pallet,
-  minimum_support: Percent,
-  minimum_air: AirMinimums,
+  minimum_support: support.Percent,
+  minimum_air: Minimums,
   sizes: List<CartonSize>,
   stack: List<Level>,  // from the bottom up
 }
@@ -77,14 +77,14 @@ fn parse_pallet(line: Line) -> Pallet {
 
 fn parse_percentage(word: Str) -> Int? { (try word.strip_suffix("%")).to_int() }
 
-fn parse_minimum_support(line: Line) -> Percent {
+fn parse_minimum_support(line: Line) -> support.Percent {
   usage = line.error("expected a whole percentage from 1 to 100, as in `minimum support 75%`")
   [_, "support", amount] = line.text.words().list() else fail usage
-  Percent.of(parse_percentage(amount) else fail usage) else fail usage
+  support.Percent.of(parse_percentage(amount) else fail usage) else fail usage
 }
 
 // Also returns the name of the size that it's for, or none if it's for all sizes.
-fn parse_minimum_air(line: Line) -> (AirPercent, Text?) {
+fn parse_minimum_air(line: Line) -> (Percent, Text?) {
   usage = line.error(
     "expected a whole percentage from 0 to 100, as in `minimum air 5%` or `minimum air 5% for A`"
   )
@@ -94,7 +94,7 @@ fn parse_minimum_air(line: Line) -> (AirPercent, Text?) {
     else => fail usage
   }
 
-  (AirPercent.of(parse_percentage(amount) else fail usage) else fail usage, size)
+  (Percent.of(parse_percentage(amount) else fail usage) else fail usage, size)
 }
 
 fn parse_size(line: Line) -> CartonSize {
@@ -161,8 +161,8 @@ fn Drawing.read(self, pallet: Pallet, sizes: [CartonSize]) -> Layer {
 // All that comes before the stacking list.
 data Declarations {
   pallet: Pallet? = none,
-  minimum_support: Percent? = none,
-  minimum_air: AirMinimums = AirMinimums {},
+  minimum_support: support.Percent? = none,
+  minimum_air: Minimums = Minimums {},
   air_lines: Map<Text, Line> = Map(),  // where each size that has its own minimum air was named
   sizes: List<CartonSize> = [],
   drawings: Map<Text, Drawing> = Map(),

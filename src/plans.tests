@@ -132,14 +132,14 @@ test "nothing may be declared twice" {
     == "line 4: a drawing couldn't tell long from small, which is the same size"
 }
 
-fn minimum_air_of(lines: Str) -> AirMinimums { parse("{lines}\n{plan}").minimum_air }
+fn minimum_air_of(lines: Str) -> Minimums { parse("{lines}\n{plan}").minimum_air }
 
 test "a minimum air is for all sizes or for one, which can be declared later" {
   expect minimum_air_of("").is_empty()
-  expect minimum_air_of("minimum air 0%") == AirMinimums { for_all: 0 }
+  expect minimum_air_of("minimum air 0%") == Minimums { for_all: 0 }
   expect not minimum_air_of(each("minimum air 0%", "minimum air 0% for long")).is_empty()
   expect minimum_air_of("minimum air 100% for long\nminimum air 5%\nminimum air 1% for small")
-    == AirMinimums { for_all: 5, by_size: Map.of_pairs([("long", 100), ("small", 1)]) }
+    == Minimums { for_all: 5, by_size: Map.of_pairs([("long", 100), ("small", 1)]) }
 }
 
 test "a malformed minimum air is refused" {

@@ -1,5 +1,5 @@
 // Works out what each carton rests on, and whether that's enough.
-import ./grid { Rect, Square }
+import ./grid { Rect, Square, area_of }
 import ./layers { Layer }
 
 // A minimum of 0 would pass a carton that hangs in the air.
@@ -34,10 +34,6 @@ pub proof fn what_is_supported_rests_on_a_carton(outline: Rect, below: Layer) {
   claim if covered_under(outline, below) > 0 {
     any carton in below.cartons { outline.overlaps(carton.outline) }
   }
-}
-
-pub spec fn area_of(outline: Rect) -> Int {
-  (outline.right - outline.left) * (outline.bottom - outline.top)
 }
 
 // How long a stretch two ranges have in common.

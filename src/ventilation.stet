@@ -4,34 +4,8 @@ part proofs/ventilation
 import ./air { Air, are_blockers_of, is_lowest_blocker, is_open }
 import ./grid { Pallet, Rect, Square }
 import ./layers { Carton, Layer }
-import ./support { area_of }
+import ./minimums { Minimums }
 import ./towers { Member }
-
-pub type AirPercent = Int where 0 <= it <= 100
-
-// A plan's `minimum air` lines. Those for one size go by its name.
-pub data AirMinimums { for_all: AirPercent? = none, by_size: Map<Text, AirPercent> = Map() }
-
-pub fn AirMinimums.is_empty(self) -> Bool { @for_all is none and @by_size.is_empty() }
-
-// A size's own minimum replaces the one for all sizes. Exactly the minimum is enough.
-pub spec fn AirMinimums.is_missed(self, carton: Carton, squares: Int) -> Bool {
-  if @by_size.get(carton.size.name) is some(own) {
-    squares * 100 < own * area_of(carton.outline)
-  } else {
-    @for_all is some(general) and squares * 100 < general * area_of(carton.outline)
-  }
-}
-
-// The fewest squares of air that are enough.
-pub fn AirMinimums.needed(self, carton: Carton) -> Int {
-  claim every squares: Int {
-    if squares >= 0 { (squares < result) == @is_missed(carton, squares) }
-  }
-
-  minimum = (@by_size.get(carton.size.name) else @for_all) else return 0
-  (carton.outline.area() * minimum).ceil_div(100)
-}
 
 // A carton's air is the number of its own holes that every layer leaves clear.
 pub spec fn air_of(carton: Carton, stack: [Frozen<Layer>]) -> Int {
@@ -89,21 +63,17 @@ pub fn of_stack(stack: [Frozen<Layer>], pallet: Pallet, air: Air) -> List<List<I
   stack.map(layer => layer.cartons.map(carton => open_within(carton.outline, open)))
 }
 
-pub spec fn has_too_little(carton: Carton, stack: [Frozen<Layer>], minimums: AirMinimums) -> Bool {
+pub spec fn has_too_little(carton: Carton, stack: [Frozen<Layer>], minimums: Minimums) -> Bool {
   minimums.is_missed(carton, air_of(carton, stack))
 }
 
-pub spec fn is_short(member: Member, stack: [Frozen<Layer>], minimums: AirMinimums) -> Bool {
+pub spec fn is_short(member: Member, stack: [Frozen<Layer>], minimums: Minimums) -> Bool {
   member.is_in(stack)
     and has_too_little(stack[member.level].cartons[member.carton], stack, minimums)
 }
 
 // Lists the cartons with too little air, from the bottom up.
-fn short_members(
-  stack: [Frozen<Layer>],
-  counts: [List<Int>],
-  minimums: AirMinimums,
-) -> List<Member> {
+fn short_members(stack: [Frozen<Layer>], counts: [List<Int>], minimums: Minimums) -> List<Member> {
   proved require has_air_of(counts, stack)
   claim every member: Member { result.has(member) == is_short(member, stack, minimums) }
   claim result.all_distinct(member => member)
@@ -274,7 +244,7 @@ fn group_alike(members: [Member], stack: [Frozen<Layer>]) -> List<List<Member>> 
 pub spec fn are_shortfalls_of(
   shortfalls: [Shortfall],
   stack: [Frozen<Layer>],
-  minimums: AirMinimums,
+  minimums: Minimums,
 ) -> Bool {
   every shortfall in shortfalls {
     shortfall.members.size > 0
@@ -302,7 +272,7 @@ pub spec fn are_shortfalls_of(
 pub fn shortfalls(
   stack: [Frozen<Layer>],
   counts: [List<Int>],
-  minimums: AirMinimums,
+  minimums: Minimums,
   air: Air,
 ) -> List<Shortfall> {
   proved require has_air_of(counts, stack)
