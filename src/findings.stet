@@ -5,12 +5,13 @@ import ./layers { Layer }
 import ./minimums { Minimums }
 import ./plans { Plan }
 import ./support { Percent, Support, covered_under, has_contacts_of, has_counts_of }
-import ./towers { Tower, are_towers_of, holds_together }
+import ./towers { Member, Tower, are_towers_of, holds_together }
 import ./ventilation { Shortfall, are_shortfalls_of, has_air_of, has_too_little }
 
 pub data Findings {
   plan: Plan,
   supports: List<List<Support>>,  // for each carton of each layer
+  poorly_supported: List<Member>,
   towers: List<Tower>,
   air: Air,
   carton_air: List<List<Int>>,  // in squares, for each carton of each layer
@@ -118,6 +119,18 @@ proof fn shortfalls_decide_air(
   }
 }
 
+// Lists the poorly supported cartons, from the bottom up.
+fn poor_members(supports: [List<Support>], minimum: Percent) -> List<Member> {
+  var members = List<Member>()
+  for level, layer in supports {
+    for index, carton in layer {
+      if carton.is_poor(minimum) { members.push(Member { level, carton: index }) }
+    }
+  }
+
+  members
+}
+
 pub fn examine(plan: Plan) -> Findings {
   proved require every level in plan.stack { level.layer.pallet == plan.pallet }
 
@@ -145,20 +158,17 @@ pub fn examine(plan: Plan) -> Findings {
 
   stack = plan.stack.map(level => level.layer)
   supports = support.of_stack(stack)
+  poorly_supported = poor_members(supports, plan.minimum_support)
   proof counts_decide_support(supports, stack, plan.minimum_support)
   separate = towers.find(stack, supports)
   flow = air.follow(stack, plan.pallet)
   carton_air = ventilation.of_stack(stack, plan.pallet, flow)
   shortfalls = ventilation.shortfalls(stack, carton_air, plan.minimum_air, flow)
   proof shortfalls_decide_air(shortfalls, stack, plan.minimum_air)
-  Findings { plan, supports, towers: separate, air: flow, carton_air, shortfalls }
+  Findings { plan, supports, poorly_supported, towers: separate, air: flow, carton_air, shortfalls }
 }
 
-pub fn Findings.has_poor_support(self) -> Bool {
-  claim result == not all_meet(@supports, @plan.minimum_support)
-
-  @supports.any(layer => layer.any(carton => carton.is_poor(@plan.minimum_support)))
-}
+pub fn Findings.has_poor_support(self) -> Bool { not @poorly_supported.is_empty() }
 
 pub fn Findings.passes(self) -> Bool {
   not @has_poor_support()

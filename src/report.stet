@@ -76,18 +76,16 @@ fn layers_section(found: Findings) -> Text {
   section("Layers, from the bottom up:", lines)
 }
 
+fn poor_support_line(member: Member, found: Findings) -> Text {
+  carton = carton_of(member, found.plan)
+  support = found.supports[member.level][member.carton]
+  needed = support.needed(found.plan.minimum_support)
+  "layer {member.level + 1}, {carton_name(carton)}: {squares_supported(support)}, needs {needed}"
+}
+
 fn support_section(found: Findings) -> Text {
   minimum = found.plan.minimum_support
-  var lines = List<Text>()
-  for index, level in found.plan.stack {
-    for position, support in found.supports[index] {
-      if not support.is_poor(minimum) { continue }
-      name = carton_name(level.layer.cartons[position])
-      needed = support.needed(minimum)
-      lines.push("layer {index + 1}, {name}: {squares_supported(support)}, needs {needed}")
-    }
-  }
-
+  lines = found.poorly_supported.map(member => poor_support_line(member, found))
   if lines.is_empty() {
     return section("Support: every carton has at least {minimum}%", [])
   }
