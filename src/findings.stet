@@ -4,7 +4,7 @@ import ./grid { Pallet, Square, area_of }
 import ./layers { Layer }
 import ./minimums { Minimums }
 import ./plans { Plan }
-import ./support { Percent, Support, covered_under, has_contacts_of, has_counts_of }
+import ./support { Support, covered_under, has_contacts_of, has_counts_of }
 import ./towers { Member, Tower, are_towers_of, holds_together }
 import ./ventilation { Shortfall, are_shortfalls_of, has_air_of, has_too_little }
 
@@ -20,10 +20,12 @@ pub data Findings {
 
 spec fn layers_of(plan: Plan) -> [Frozen<Layer>] { plan.stack.map(level => level.layer) }
 
-spec fn is_well_supported(stack: [Frozen<Layer>], minimum: Percent) -> Bool {
+// A carton needs its size's minimum, and whatever that is, something under it.
+spec fn is_well_supported(stack: [Frozen<Layer>], minimums: Minimums) -> Bool {
   every level in 1..stack.size {
     every carton in stack[level].cartons {
-      covered_under(carton.outline, stack[level - 1]) * 100 >= minimum * area_of(carton.outline)
+      squares = covered_under(carton.outline, stack[level - 1])
+      squares > 0 and not minimums.is_missed(carton, squares)
     }
   }
 }
@@ -68,20 +70,13 @@ spec fn nothing_is_sealed_in(stack: [Frozen<Layer>], minimums: Minimums) -> Bool
   }
 }
 
-spec fn all_meet(supports: [List<Support>], minimum: Percent) -> Bool {
-  every layer in supports {
-    every carton in layer { carton.supported * 100 >= minimum * carton.area }
-  }
-}
-
 proof fn counts_decide_support(
   supports: [List<Support>],
   stack: [Frozen<Layer>],
-  minimum: Percent,
+  minimums: Minimums,
 ) {
   require has_counts_of(supports, stack)
-  claim all_meet(supports, minimum) == is_well_supported(stack, minimum)
-  claim if is_well_supported(stack, minimum) { nothing_hangs_in_the_air(stack) }
+  claim if is_well_supported(stack, minimums) { nothing_hangs_in_the_air(stack) }
 
   prove every level in 1..stack.size {
     every carton in stack[level].cartons {
@@ -120,11 +115,17 @@ proof fn shortfalls_decide_air(
 }
 
 // Lists the poorly supported cartons, from the bottom up.
-fn poor_members(supports: [List<Support>], minimum: Percent) -> List<Member> {
+fn poor_members(
+  stack: [Frozen<Layer>],
+  supports: [List<Support>],
+  minimums: Minimums,
+) -> List<Member> {
   var members = List<Member>()
-  for level, layer in supports {
-    for index, carton in layer {
-      if carton.is_poor(minimum) { members.push(Member { level, carton: index }) }
+  for level, layer in stack {
+    for index, carton in layer.cartons {
+      if supports[level][index].is_poor(minimums.percent_for(carton)) {
+        members.push(Member { level, carton: index })
+      }
     }
   }
 
@@ -158,7 +159,7 @@ pub fn examine(plan: Plan) -> Findings {
 
   stack = plan.stack.map(level => level.layer)
   supports = support.of_stack(stack)
-  poorly_supported = poor_members(supports, plan.minimum_support)
+  poorly_supported = poor_members(stack, supports, plan.minimum_support)
   proof counts_decide_support(supports, stack, plan.minimum_support)
   separate = towers.find(stack, supports)
   flow = air.follow(stack, plan.pallet)

@@ -18,12 +18,16 @@ pub spec fn Minimums.is_missed(self, carton: Carton, squares: Int) -> Bool {
   }
 }
 
+// Having no minimum asks no more than 0% does.
+pub fn Minimums.percent_for(self, carton: Carton) -> Percent {
+  (@by_size.get(carton.size.name) else @for_all) else 0
+}
+
 // The fewest squares that are enough.
 pub fn Minimums.needed(self, carton: Carton) -> Int {
   claim every squares: Int {
     if squares >= 0 { (squares < result) == @is_missed(carton, squares) }
   }
 
-  minimum = (@by_size.get(carton.size.name) else @for_all) else return 0
-  (carton.outline.area() * minimum).ceil_div(100)
+  (carton.outline.area() * @percent_for(carton)).ceil_div(100)
 }

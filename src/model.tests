@@ -74,34 +74,50 @@ fn Sheet.moved_at_random(self, edit rng: random.Rng) -> Sheet {
   Sheet { label: "{@label} {words}", rows }
 }
 
-// A `minimum air` line. `size` is empty if it's for all sizes.
-data AirLine { size: Text, percent: Int }
+// A `minimum` line. `size` is empty if it's for all sizes.
+data MinimumLine { size: Text, percent: Int }
 
-fn AirLine.text(self) -> Text {
-  "minimum air {@percent}%{if @size.is_empty() { "" } else { " for {@size}" }}\n"
+fn MinimumLine.text(self, kind: Str) -> Text {
+  "minimum {kind} {@percent}%{if @size.is_empty() { "" } else { " for {@size}" }}\n"
 }
 
-// Half of the plans have none. Many of the percentages are at or just over a share that can occur.
-fn random_air_lines(edit rng: random.Rng) -> List<AirLine> {
-  if rng.below(2) == 0 { return [] }
-  var lines = List<AirLine>()
+fn random_lines(edit rng: random.Rng, percents: [Int]) -> List<MinimumLine> {
+  var lines = List<MinimumLine>()
   for size in ["", "S", "M", "L"] {
-    percent = [0, 0, 1, 8, 9, 16, 17, 25, 26, 33, 34, 50, 100][rng.below(13)]
-    if rng.below(2) == 0 { lines.push(AirLine { size, percent }) }
+    percent = percents[rng.below(percents.size)]
+    if rng.below(2) == 0 { lines.push(MinimumLine { size, percent }) }
   }
 
   rng.shuffle(edit lines)
   lines
 }
 
-data World { text: Text, minimum: Int, air_lines: List<AirLine>, stack: List<Sheet> }
+// Half of the plans have none. Many of the percentages are at or just over a share that can occur.
+fn random_air_lines(edit rng: random.Rng) -> List<MinimumLine> {
+  if rng.below(2) == 0 { return [] }
+  random_lines(edit rng, [0, 0, 1, 8, 9, 16, 17, 25, 26, 33, 34, 50, 100])
+}
+
+// Half of the plans have just one, for all sizes.
+fn random_support_lines(edit rng: random.Rng) -> List<MinimumLine> {
+  percents = [0, 1, 25, 50, 66, 67, 75, 100]
+  lines = random_lines(edit rng, percents)
+  if not lines.is_empty() and rng.below(2) == 0 { return lines }
+  [MinimumLine { size: "", percent: percents[rng.below(percents.size)] }]
+}
+
+data World {
+  text: Text,
+  support_lines: List<MinimumLine>,
+  air_lines: List<MinimumLine>,
+  stack: List<Sheet>,
+}
 
 fn random_world(seed: u64) -> World {
   var rng = random.new(seed)
   width = 4 + rng.below(5)
   depth = 4 + rng.below(3)
-  minimum = [1, 25, 50, 66, 67, 75, 100][rng.below(7)]
-  var text = "pallet {width} x {depth}\nminimum support {minimum}%\n"
+  var text = "pallet {width} x {depth}\n"
   for (name, a, b) in sizes { text.add("carton {name} {a} x {b}\n") }
   sheets = [random_sheet(edit rng, "A", width, depth), random_sheet(edit rng, "B", width, depth)]
   for sheet in sheets {
@@ -124,16 +140,15 @@ fn random_world(seed: u64) -> World {
     for _ in 0..count { stack.extend(group) }
   }
 
+  support_lines = random_support_lines(edit rng)
   air_lines = random_air_lines(edit rng)
-  for line in air_lines {
-    text = if rng.below(2) == 0 {
-      line.text() + text
-    } else {
-      text.replace("stack\n", line.text() + "stack\n")
-    }
+  written =
+    support_lines.map(line => line.text("support")) + air_lines.map(line => line.text("air"))
+  for line in written {
+    text = if rng.below(2) == 0 { line + text } else { text.replace("stack\n", line + "stack\n") }
   }
 
-  World { text, minimum, air_lines, stack }
+  World { text, support_lines, air_lines, stack }
 }
 
 fn World.pieces(self) -> List<Piece> {
@@ -167,6 +182,18 @@ fn Piece.bridges(self, pieces: [Piece]) -> Bool {
 
 fn Piece.share(self, pieces: [Piece]) -> Text {
   "{@supported(pieces)} of {@spots.size} squares ({@percent(pieces)}%)"
+}
+
+fn Piece.needed(self, lines: [MinimumLine]) -> Int {
+  var percent = 0, needed = 0
+  for size in ["", @size] {
+    for line in lines {
+      if line.size == size { percent = line.percent }
+    }
+  }
+
+  while 100 * needed < percent * @spots.size { needed += 1 }
+  needed
 }
 
 // Spreads the lowest number along every link, until nothing changes.
@@ -222,17 +249,20 @@ fn Expected.add_counts(edit self, world: World, pieces: [Piece]) {
   }
 }
 
-fn Expected.add_support(edit self, minimum: Int, pieces: [Piece]) {
-  poor = pieces.filter(piece => piece.percent(pieces) < minimum)
+fn Expected.add_support(edit self, lines: [MinimumLine], pieces: [Piece]) {
+  poor = pieces.filter(p => p.supported(pieces) < p.needed(lines) or p.supported(pieces) == 0)
+  names_a_size = lines.any(line => not line.size.is_empty())
+  minimum = lines[0].percent
   if poor.is_empty() {
-    return @lines.push("Support: every carton has at least {minimum}%")
+    enough = if names_a_size { "enough" } else { "at least {minimum}%" }
+    return @lines.push("Support: every carton has {enough}")
   }
 
   @faults.push("poor support")
-  @lines.push("Support: {counted(poor.size, "carton")} with less than {minimum}%")
+  too_little = if names_a_size or minimum == 0 { "too little" } else { "less than {minimum}%" }
+  @lines.push("Support: {counted(poor.size, "carton")} with {too_little}")
   for piece in poor {
-    var needed = 0
-    while 100 * needed < minimum * piece.spots.size { needed += 1 }
+    needed = max(piece.needed(lines), 1)
     @lines.push("layer {piece.level + 1}, {piece.name()}: {piece.share(pieces)}, needs {needed}")
   }
 }
@@ -313,17 +343,7 @@ fn Expected.add_air(edit self, world: World, pieces: [Piece]) {
   }
 }
 
-fn World.air_needed(self, piece: Piece) -> Int {
-  var percent = 0, needed = 0
-  for size in ["", piece.size] {
-    for line in @air_lines {
-      if line.size == size { percent = line.percent }
-    }
-  }
-
-  while 100 * needed < percent * piece.spots.size { needed += 1 }
-  needed
-}
+fn World.air_needed(self, piece: Piece) -> Int { piece.needed(@air_lines) }
 
 // A layer with both of its neighbors in the list is left out, as it's inside a range.
 fn layer_list(levels: [Int]) -> Text {
@@ -386,7 +406,7 @@ fn expected_for(world: World) -> Expected {
   pieces = world.pieces()
   var expected = Expected {}
   expected.add_counts(world, pieces)
-  expected.add_support(world.minimum, pieces)
+  expected.add_support(world.support_lines, pieces)
   expected.add_towers(world.stack.size, pieces)
   expected.add_air(world, pieces)
   if not world.air_lines.is_empty() { expected.add_carton_air(world, pieces) }

@@ -4,7 +4,6 @@ import ./grid { Length, Pallet }
 import ./layers { CartonSize, Layer, Side, find_size }
 import ./minimums { Minimums, Percent }
 import ./moves { Move, Patterns }
-import ./support
 
 // No real pallet comes near these. They stop a mistyped repeat from using up the machine's memory,
 // or from running for hours.
@@ -16,7 +15,7 @@ pub data Level { label: Text, layer: Frozen<Layer> }
 
 pub data Plan {
   pallet: Pallet,
-  minimum_support: support.Percent,
+  minimum_support: Minimums,
   minimum_air: Minimums,
   sizes: List<CartonSize>,
   stack: List<Level>,  // from the bottom up
@@ -77,20 +76,19 @@ fn parse_pallet(line: Line) -> Pallet {
 
 fn parse_percentage(word: Str) -> Int? { (try word.strip_suffix("%")).to_int() }
 
-fn parse_minimum_support(line: Line) -> support.Percent {
-  usage = line.error("expected a whole percentage from 1 to 100, as in `minimum support 75%`")
-  [_, "support", amount] = line.text.words().list() else fail usage
-  support.Percent.of(parse_percentage(amount) else fail usage) else fail usage
+table MinimumKind | example: Str {
+  support         | "75%"
+  air             | "5%"
 }
 
 // Also returns the name of the size that it's for, or none if it's for all sizes.
-fn parse_minimum_air(line: Line) -> (Percent, Text?) {
-  usage = line.error(
-    "expected a whole percentage from 0 to 100, as in `minimum air 5%` or `minimum air 5% for A`"
-  )
+fn parse_minimum(line: Line, kind: MinimumKind) -> (Percent, Text?) {
+  example = "minimum {kind.name} {kind.example}"
+  usage =
+    line.error("expected a whole percentage from 0 to 100, as in `{example}` or `{example} for A`")
   (amount, size): (Str, Text?) = match line.text.words().list() {
-    [_, "air", word] => (word, none)
-    [_, "air", word, "for", name] => (word, name)
+    [_, _, word] => (word, none)
+    [_, _, word, "for", name] => (word, name)
     else => fail usage
   }
 
@@ -161,30 +159,26 @@ fn Drawing.read(self, pallet: Pallet, sizes: [CartonSize]) -> Layer {
 // All that comes before the stacking list.
 data Declarations {
   pallet: Pallet? = none,
-  minimum_support: support.Percent? = none,
+  minimum_support: Minimums = Minimums {},
   minimum_air: Minimums = Minimums {},
-  air_lines: Map<Text, Line> = Map(),  // where each size that has its own minimum air was named
+  named_sizes: List<(Text, Line)> = [],  // each size that a `minimum` line names, and that line
   sizes: List<CartonSize> = [],
   drawings: Map<Text, Drawing> = Map(),
 }
 
-fn Declarations.add_minimum_support(edit self, line: Line) {
-  if @minimum_support is not none { fail line.error("the minimum is declared twice") }
-  @minimum_support = parse_minimum_support(line)
-}
-
-fn Declarations.add_minimum_air(edit self, line: Line) {
-  (percent, size) = parse_minimum_air(line)
+fn Declarations.add_minimum(edit self, line: Line, kind: MinimumKind) {
+  (percent, size) = parse_minimum(line, kind)
+  edit minimums = if kind is :support { @minimum_support } else { @minimum_air }
   if size is some(name) {
-    if @air_lines.has(name) {
-      fail line.error("the minimum air for {name} is declared twice")
+    if minimums.by_size.has(name) {
+      fail line.error("the minimum {kind.name} for {name} is declared twice")
     }
 
-    @air_lines[name] = line
-    @minimum_air.by_size[name] = percent
+    minimums.by_size[name] = percent
+    @named_sizes.push((name, line))
   } else {
-    if @minimum_air.for_all is not none { fail line.error("the minimum air is declared twice") }
-    @minimum_air.for_all = percent
+    if minimums.for_all is not none { fail line.error("the minimum {kind.name} is declared twice") }
+    minimums.for_all = percent
   }
 }
 
@@ -236,8 +230,8 @@ fn parse_declarations(lines: [Line]) -> Declarations {
         declared.pallet = parse_pallet(line)
       }
       "minimum" => match line.text.words().list() {
-        [_, "support", ..] => declared.add_minimum_support(line)
-        [_, "air", ..] => declared.add_minimum_air(line)
+        [_, "support", ..] => declared.add_minimum(line, :support)
+        [_, "air", ..] => declared.add_minimum(line, :air)
         else => fail line.error(
           "expected a whole percentage of support or air, as in `minimum support 75%` or "
             + "`minimum air 5%`"
@@ -254,7 +248,7 @@ fn parse_declarations(lines: [Line]) -> Declarations {
   }
 
   // This has to wait, since a size can be declared after its minimum.
-  for name, line in declared.air_lines {
+  for (name, line) in declared.named_sizes {
     if not declared.sizes.any(size => size.name == name) {
       fail line.error("no carton called {name} is declared")
     }
@@ -393,7 +387,8 @@ pub fn parse(text: Str) -> Plan {
   heading = lines.find_where(line => line.text == "stack")
   declared = parse_declarations(lines[..heading else lines.size])
   pallet = declared.pallet else fail missing("pallet 12 x 10")
-  minimum_support = declared.minimum_support else fail missing("minimum support 75%")
+  minimum_support = declared.minimum_support
+  if minimum_support.is_empty() { fail missing("minimum support 75%") }
 
   drawn = declared.read_drawings(pallet)
   stack_at = heading else fail PlanError { message: "the plan needs a `stack` line and a list" }

@@ -23,7 +23,7 @@ fn refusal(part: Str, replacement: Str) -> Text {
 test "a plan gives its pallet, its minimum, its sizes and its stack" {
   parsed = parse(plan + "\n\nA")
   expect parsed.pallet == Pallet { width: 4, depth: 2 }
-  expect parsed.minimum_support == 75
+  expect parsed.minimum_support == Minimums { for_all: 75 }
   expect parsed.sizes.map(size => size.name) == ["small", "long"]
   expect parsed.stack.map(level => (level.label, level.layer.cartons.size)) == [("A", 1), ("A", 1)]
 }
@@ -62,8 +62,8 @@ test "a mistake in a drawing is placed by its line and column in the file" {
 test "numbers are checked" {
   bad_pallet = each("pallet 0 x 2", "pallet 4 x -2", "pallet 4", "pallet 9223372036854775808 x 2")
   expect refusal("pallet 4 x 2", bad_pallet).starts_with("line 1: expected `pallet WIDTH x DEPTH`")
-  expect refusal("75%", each("0%", "101%", "75", "7.5%"))
-    .starts_with("line 2: expected a whole percentage from 1 to 100")
+  expect refusal("75%", each("-1%", "101%", "75", "7.5%"))
+    .starts_with("line 2: expected a whole percentage from 0 to 100")
   expect refusal("2 x 2", "2 x 1")
     == "line 3: each side of a carton needs at least 2 squares, for its corners"
   expect refusal("2 x 2", "2 x two").starts_with("line 3: expected `carton NAME WIDTH x DEPTH`")
@@ -125,7 +125,8 @@ test "the list starts at the first line that's just `stack`" {
 
 test "nothing may be declared twice" {
   expect refusal("stack", "pallet 4 x 2\nstack") == "line 9: the pallet is declared twice"
-  expect refusal("stack", "minimum support 1%\nstack") == "line 9: the minimum is declared twice"
+  expect refusal("stack", "minimum support 1%\nstack")
+    == "line 9: the minimum support is declared twice"
   expect refusal("stack", "layer A\n\nstack") == "line 9: layer A is drawn twice"
   expect refusal("long", "small") == "line 4: carton small is declared twice"
   expect refusal("small 2 x 2", "small 2 x 4")
@@ -166,6 +167,48 @@ test "a second minimum air for all sizes or for one is refused, even if it's the
     == "line 11: the minimum air is declared twice"
   expect refusal("stack", "{both}\nminimum air {amount} for long\nstack")
     == "line 11: the minimum air for long is declared twice"
+}
+
+fn minimum_support_of(lines: Str) -> Minimums {
+  parse(plan.replace("minimum support 75%", lines)).minimum_support
+}
+
+test "a minimum support is for all sizes or for one, and either form will do" {
+  expect minimum_support_of("minimum support 0%") == Minimums { for_all: 0 }
+  expect minimum_support_of("minimum support 0% for long")
+    == Minimums { by_size: Map.of_pairs([("long", 0)]) }
+  expect minimum_support_of("minimum support 100% for long\nminimum support 5%")
+    == Minimums { for_all: 5, by_size: Map.of_pairs([("long", 100)]) }
+}
+
+test "a malformed minimum support is refused" {
+  bad_amount = each("", "5", "%", "5 %", "-1%", "101%", "7.5%", "9223372036854775808%")
+  expect refusal("75%", bad_amount + each("", " for long"))
+    == "line 2: expected a whole percentage from 0 to 100, as in `minimum support 75%` or "
+      + "`minimum support 75% for A`"
+  expect refusal("75%", "75% {each("for", "long", "of long", "for long small")}")
+    .starts_with("line 2: expected a whole percentage from 0 to 100")
+}
+
+test "a minimum support has to name a declared size" {
+  name = each("E15D", "Long", "A", "small,long")
+  expect refusal("75%", "75% for {name}\nminimum air 5% for {name}")
+    == "line 2: no carton called {name} is declared"
+}
+
+test "a second minimum support for all sizes or for one is refused, even if it's the same" {
+  both = "0%\nminimum support 0% for long"
+  amount = each("0%", "6%")
+  expect refusal("75%", "{both}\nminimum support {amount}")
+    == "line 4: the minimum support is declared twice"
+  expect refusal("75%", "{both}\nminimum support {amount} for long")
+    == "line 4: the minimum support for long is declared twice"
+}
+
+test "support lines and air lines don't affect each other" {
+  parsed = parse("minimum air 1% for long\nminimum support 2% for long\nminimum air 3%\n{plan}")
+  expect parsed.minimum_support == Minimums { for_all: 75, by_size: Map.of_pairs([("long", 2)]) }
+  expect parsed.minimum_air == Minimums { for_all: 3, by_size: Map.of_pairs([("long", 1)]) }
 }
 
 test "a missing or unknown part is named" {

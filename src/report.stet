@@ -5,6 +5,7 @@ import ./drawing
 import ./findings { Findings }
 import ./grid { Rect, Square, numbered }
 import ./layers { Carton, CartonSize }
+import ./minimums { Minimums }
 import ./plans { Plan }
 import ./support { Support }
 import ./towers { Member, Tower }
@@ -79,18 +80,28 @@ fn layers_section(found: Findings) -> Text {
 fn poor_support_line(member: Member, found: Findings) -> Text {
   carton = carton_of(member, found.plan)
   support = found.supports[member.level][member.carton]
-  needed = support.needed(found.plan.minimum_support)
+  needed = support.needed(found.plan.minimum_support.percent_for(carton))
   "layer {member.level + 1}, {carton_name(carton)}: {squares_supported(support)}, needs {needed}"
 }
 
-fn support_section(found: Findings) -> Text {
-  minimum = found.plan.minimum_support
-  lines = found.poorly_supported.map(member => poor_support_line(member, found))
-  if lines.is_empty() {
-    return section("Support: every carton has at least {minimum}%", [])
+fn support_heading(poor: Int, minimums: Minimums) -> Text {
+  shared_minimum = if minimums.by_size.is_empty() { minimums.for_all } else { none }
+  if poor == 0 {
+    minimum = shared_minimum else return "every carton has enough"
+    return "every carton has at least {minimum}%"
   }
 
-  section("Support: {counted(lines.size, "carton")} with less than {minimum}%", lines)
+  // A carton that hangs in the air is listed even at 0%, though it doesn't have less than that.
+  if shared_minimum is some(minimum) and minimum > 0 {
+    "{counted(poor, "carton")} with less than {minimum}%"
+  } else {
+    "{counted(poor, "carton")} with too little"
+  }
+}
+
+fn support_section(found: Findings) -> Text {
+  lines = found.poorly_supported.map(member => poor_support_line(member, found))
+  section("Support: {support_heading(lines.size, found.plan.minimum_support)}", lines)
 }
 
 fn carton_of(member: Member, plan: Plan) -> read Carton {

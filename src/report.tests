@@ -1,11 +1,16 @@
 import ./findings
 import ./plans
 
-const declarations = "minimum support 67%\ncarton small 2 x 2\ncarton long 3 x 2\n"
+const declarations = "carton small 2 x 2\ncarton long 3 x 2\n"
 
 // Examines a stack of drawings, which are given from the bottom up.
-fn examined(drawings: List<List<Text>>, air_lines: Str = "") -> Findings {
-  var text = "pallet {drawings[0][0].size} x {drawings[0].size}\n{declarations}{air_lines}\n"
+fn examined(
+  drawings: List<List<Text>>,
+  air_lines: Str = "",
+  support_lines: Str = "minimum support 67%",
+) -> Findings {
+  var text = "pallet {drawings[0][0].size} x {drawings[0].size}\n{declarations}"
+    + "{support_lines}\n{air_lines}\n"
   var list = ""
   for index, rows in drawings {
     text.add("layer L{index + 1}\n{rows.join("\n")}\n\n")
@@ -44,6 +49,52 @@ test "a poorly supported carton is named, and its percentage is rounded down" {
     """
   expect result_section(found)
     == "Result: FAIL (poor support, separate towers, no open air channel)\n"
+}
+
+// One long carton with two thirds of its squares supported.
+fn two_thirds_on(support_lines: Str) -> Text {
+  support_section(examined([["++.", "++."], ["+-+", "+-+"]], support_lines: support_lines))
+}
+
+test "a size's own minimum support replaces the one for all sizes, up or down" {
+  enough = "Support: every carton has enough\n"
+  expect two_thirds_on("minimum support 100%\nminimum support 66% for long") == enough
+  expect two_thirds_on("minimum support 100% for small") == enough
+  expect two_thirds_on(
+    each(
+      "minimum support 67% for long\nminimum support 0%",
+      "minimum support 67%\nminimum support 0% for small",
+    )
+  ) == """
+    Support: 1 carton with too little
+      layer 2, long at row 1, column 1: 4 of 6 squares (66%), needs 5
+
+    """
+}
+
+const no_minimum_for_small: List<Text> = [
+  "minimum support 0%",
+  "minimum support 50%\nminimum support 0% for small",
+  "minimum support 50% for long",
+]
+
+// The top carton ties the loose one to the rest, so the stack has no other fault.
+test "a carton that hangs in the air fails the stack, even with a minimum of 0% or none" {
+  found = examined(
+    [["++...", "++..."], ["++++.", "++++."], [".+-+.", ".+-+."]],
+    support_lines: no_minimum_for_small[each(0..3)],
+  )
+  expect support_section(found) == """
+    Support: 1 carton with too little
+      layer 2, small at row 1, column 3: 0 of 4 squares (0%), needs 1
+
+    """
+  expect result_section(found) == "Result: FAIL (poor support)\n"
+}
+
+test "with a minimum of 0% or none, one square is enough" {
+  drawings: List<List<Text>> = [["++.", "++.", "..."], ["...", ".++", ".++"]]
+  expect examined(drawings, support_lines: no_minimum_for_small[each(0..3)]).passes()
 }
 
 test "each tower is placed, and fails the stack" {

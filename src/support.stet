@@ -1,9 +1,7 @@
 // Works out what each carton rests on, and whether that's enough.
 import ./grid { Rect, Square, area_of }
 import ./layers { Layer }
-
-// A minimum of 0 would pass a carton that hangs in the air.
-pub type Percent = Int where 1 <= it <= 100
+import ./minimums { Percent }
 
 // `carton` is a position in the layer below, and `squares` is how many squares lie on that carton.
 pub data Contact { carton: Size, squares: Int }
@@ -134,7 +132,7 @@ fn on_layer(outline: Rect, below: Layer) -> Support {
 
 pub fn Support.is_poor(self, minimum: Percent) -> Bool {
   // Exactly the minimum is enough, and nothing is rounded.
-  claim result == (@supported * 100 < minimum * @area)
+  claim result == (@supported * 100 < minimum * @area or @supported <= 0)
 
   // A carton that hangs in the air never passes, and one that's wholly supported always does.
   claim if @area > 0 and @supported == 0 { result }
@@ -143,8 +141,8 @@ pub fn Support.is_poor(self, minimum: Percent) -> Bool {
   @supported < @needed(minimum)
 }
 
-// The fewest squares that meet the minimum.
-pub fn Support.needed(self, minimum: Percent) -> Int { (@area * minimum).ceil_div(100) }
+// The fewest squares that are enough. Even a minimum of 0% doesn't let a carton hang in the air.
+pub fn Support.needed(self, minimum: Percent) -> Int { max((@area * minimum).ceil_div(100), 1) }
 
 // A carton that rests on several others ties them together.
 pub fn Support.is_bridging(self) -> Bool { @contacts.size >= 2 }
