@@ -1,7 +1,7 @@
 // Runs every check on a plan's stack, and decides whether it passes.
 import ./air { Air, are_blockers_of, are_channels_of, is_open }
 import ./grid { Pallet, Square, area_of }
-import ./layers { Layer }
+import ./layers { Carton, Layer }
 import ./minimums { Minimums }
 import ./plans { Plan }
 import ./support { Support, covered_under, has_contacts_of, has_counts_of }
@@ -21,12 +21,27 @@ pub data Findings {
 spec fn layers_of(plan: Plan) -> [Frozen<Layer>] { plan.stack.map(level => level.layer) }
 
 // A carton needs its size's minimum, and whatever that is, something under it.
+spec fn lacks_support(carton: Carton, below: Layer, minimums: Minimums) -> Bool {
+  squares = covered_under(carton.outline, below)
+  squares <= 0 or minimums.is_missed(carton, squares)
+}
+
+spec fn is_poorly_supported(member: Member, stack: [Frozen<Layer>], minimums: Minimums) -> Bool {
+  member.is_in(stack)
+    and member.level > 0
+    and lacks_support(stack[member.level].cartons[member.carton], stack[member.level - 1], minimums)
+}
+
+// Each poorly supported carton is listed once, and no other is.
+spec fn are_poor_members_of(members: [Member], stack: [Frozen<Layer>], minimums: Minimums) -> Bool {
+  members.all_distinct(member => member) and every member: Member {
+    members.has(member) == is_poorly_supported(member, stack, minimums)
+  }
+}
+
 spec fn is_well_supported(stack: [Frozen<Layer>], minimums: Minimums) -> Bool {
   every level in 1..stack.size {
-    every carton in stack[level].cartons {
-      squares = covered_under(carton.outline, stack[level - 1])
-      squares > 0 and not minimums.is_missed(carton, squares)
-    }
+    every carton in stack[level].cartons { not lacks_support(carton, stack[level - 1], minimums) }
   }
 }
 
@@ -70,12 +85,7 @@ spec fn nothing_is_sealed_in(stack: [Frozen<Layer>], minimums: Minimums) -> Bool
   }
 }
 
-proof fn counts_decide_support(
-  supports: [List<Support>],
-  stack: [Frozen<Layer>],
-  minimums: Minimums,
-) {
-  require has_counts_of(supports, stack)
+proof fn support_leaves_nothing_hanging(stack: [Frozen<Layer>], minimums: Minimums) {
   claim if is_well_supported(stack, minimums) { nothing_hangs_in_the_air(stack) }
 
   prove every level in 1..stack.size {
@@ -101,7 +111,7 @@ proof fn shortfalls_decide_air(
   prove every level, layer in stack {
     every index, carton in layer.cartons {
       has_too_little(carton, stack, minimums)
-        == ventilation.is_short(towers.Member { level, carton: index }, stack, minimums)
+        == ventilation.is_short(Member { level, carton: index }, stack, minimums)
     }
   }
 
@@ -120,12 +130,34 @@ fn poor_members(
   supports: [List<Support>],
   minimums: Minimums,
 ) -> List<Member> {
+  proved require has_counts_of(supports, stack)
+  claim are_poor_members_of(result, stack, minimums)
+  claim (result.size == 0) == is_well_supported(stack, minimums)
+
   var members = List<Member>()
   for level, layer in stack {
+    invariant every member: Member {
+      members.has(member) == (member.level < level and is_poorly_supported(member, stack, minimums))
+    }
+
     for index, carton in layer.cartons {
+      invariant members.all_distinct(member => member)
+      invariant every member: Member {
+        members.has(member)
+          == ((member.level < level or (member.level == level and member.carton < index))
+            and is_poorly_supported(member, stack, minimums))
+      }
+
       if supports[level][index].is_poor(minimums.percent_for(carton)) {
         members.push(Member { level, carton: index })
       }
+    }
+  }
+
+  prove every level, layer in stack {
+    every index, carton in layer.cartons {
+      (level > 0 and lacks_support(carton, stack[level - 1], minimums))
+        == members.has(Member { level, carton: index })
     }
   }
 
@@ -151,6 +183,7 @@ pub fn examine(plan: Plan) -> Findings {
   claim identical(result.plan, plan)
   claim has_counts_of(result.supports, layers_of(plan))
   claim has_contacts_of(result.supports, layers_of(plan))
+  claim are_poor_members_of(result.poorly_supported, layers_of(plan), plan.minimum_support)
   claim result.towers.is_empty() or are_towers_of(result.towers, layers_of(plan))
   claim are_channels_of(result.air.channels, layers_of(plan), plan.pallet)
   claim are_blockers_of(result.air.blockers, layers_of(plan), plan.pallet)
@@ -160,7 +193,7 @@ pub fn examine(plan: Plan) -> Findings {
   stack = plan.stack.map(level => level.layer)
   supports = support.of_stack(stack)
   poorly_supported = poor_members(stack, supports, plan.minimum_support)
-  proof counts_decide_support(supports, stack, plan.minimum_support)
+  proof support_leaves_nothing_hanging(stack, plan.minimum_support)
   separate = towers.find(stack, supports)
   flow = air.follow(stack, plan.pallet)
   carton_air = ventilation.of_stack(stack, plan.pallet, flow)

@@ -20,6 +20,12 @@ pub spec fn Minimums.is_missed(self, carton: Carton, squares: Int) -> Bool {
 
 // Having no minimum asks no more than 0% does.
 pub fn Minimums.percent_for(self, carton: Carton) -> Percent {
+  claim every squares: Int {
+    if squares >= 0 {
+      (squares * 100 < result * area_of(carton.outline)) == @is_missed(carton, squares)
+    }
+  }
+
   (@by_size.get(carton.size.name) else @for_all) else 0
 }
 

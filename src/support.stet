@@ -142,7 +142,13 @@ pub fn Support.is_poor(self, minimum: Percent) -> Bool {
 }
 
 // The fewest squares that are enough. Even a minimum of 0% doesn't let a carton hang in the air.
-pub fn Support.needed(self, minimum: Percent) -> Int { max((@area * minimum).ceil_div(100), 1) }
+pub fn Support.needed(self, minimum: Percent) -> Int {
+  claim every squares: Int {
+    (squares < result) == (squares * 100 < minimum * @area or squares <= 0)
+  }
+
+  max((@area * minimum).ceil_div(100), 1)
+}
 
 // A carton that rests on several others ties them together.
 pub fn Support.is_bridging(self) -> Bool { @contacts.size >= 2 }
