@@ -95,6 +95,7 @@ proof fn support_leaves_nothing_hanging(stack: [Frozen<Layer>], minimums: Minimu
       }
     }
   } by {
+    // A covered square has to lie on some carton.
     support.what_is_supported_rests_on_a_carton(carton.outline, stack[level - 1])
   }
 }
@@ -136,10 +137,6 @@ fn poor_members(
 
   var members = List<Member>()
   for level, layer in stack {
-    invariant every member: Member {
-      members.has(member) == (member.level < level and is_poorly_supported(member, stack, minimums))
-    }
-
     for index, carton in layer.cartons {
       invariant members.all_distinct(member => member)
       invariant every member: Member {
