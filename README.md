@@ -44,13 +44,16 @@ since the report repeats them for each layer. 141 means that the report's reader
 
 Sizes are width x depth, in grid squares. Declare as many cartons and draw as many layers as you need.
 
-**A minimum for each carton's air** is optional, and goes anywhere among the declarations:
+**Minimums** for each carton's support and air go anywhere among the declarations:
 
+    minimum support 75%
+    minimum support 90% for A15C
     minimum air 5%
     minimum air 10% for A15C
 
-The first is for all sizes. The second replaces it, up or down, for one declared size. A size that neither
-covers has no minimum. Each is a whole percentage from 0 to 100, and can be given only once.
+The first of each kind is for all sizes. The second replaces it, up or down, for one declared size. A size
+that neither covers has no minimum of that kind. Each is a whole percentage from 0 to 100, and can be given
+only once. A plan needs at least one `minimum support` line, in either form. `minimum air` is optional.
 
 **In a drawing, each character is one square.** Each carton has its own outline of `+`, `-` and `|`, drawn
 on its outermost squares, so neighbors don't share lines. It has to match a declared size, either way
@@ -65,7 +68,8 @@ between them. `repeat N:` stacks the rest of its line N times. After a layer's n
 ## Reading the report
 
 - **Support** is the number of a carton's squares that lie on cartons of the layer just below. Exactly the
-  minimum is enough.
+  minimum is enough. A carton with nothing under it always has too little, even if its minimum is 0% or it
+  has none.
 - **Bridging** counts the cartons that rest on two or more others. That's what interlocks a stack.
 - **Towers** are the groups that a stack falls into, if you follow what rests on what. Touching side by
   side doesn't tie cartons together.
@@ -73,6 +77,12 @@ between them. `repeat N:` stacks the rest of its line N times. After a layer's n
   straight up.
 - **A carton's air** is the number of its own hole squares that lie in an open channel, out of all its
   squares. A bare gap beside it gives it nothing. Exactly the minimum is enough.
+
+If any `minimum support` line names a size, the support heading gives no percentage, and `needs` goes by
+each carton's own size:
+
+    Support: 1 carton with too little
+      layer 2, tray at row 3, column 3: 9 of 12 squares (75%), needs 11
 
 With no `minimum air` line, the report only notes how many cartons get no air at all. With any, even 0%,
 it gives each layer's `Least air`, `--detail` gives each carton's air, and a section lists those with too
@@ -98,14 +108,15 @@ These are proved for every run that finishes. That the program never crashes or 
 | Drawings | A drawing that's accepted is an exact picture of the cartons and holes that were read from it, so no mark is ignored or made up. Each carton has the sides of a declared size. A correct drawing with a carton in it is never refused, and gives just the outlines that were drawn. | Splitting the plan into declarations, drawings and comments, and reading its names and numbers. Placing a mistake. |
 | Turns and mirrors | A move takes each carton, with its size and its holes, to just where it should go. None is lost or added, overlaps another or leaves the pallet. Each entry in the list gives the drawing that it names, after just its moves, in the order written. Every carton that's stacked has a declared size. | Which words name which move. Splitting the list into entries and counts, and stacking them all in its order. |
 | Limits | No stack of more than a million cartons or 200 million squares is accepted. | That every smaller one is, and the time and memory that it takes. |
-| Support | A carton's support is exactly the number of its squares that the layer below covers. It's poor exactly when that's under the minimum, with no rounding. It rests on just the cartons that it overlaps, by the exact number of squares on each, and bridges exactly when there are two or more. | The percentages and totals in the report. |
+| Support | A carton's support is exactly the number of its squares that the layer below covers. It's poor exactly when that's under its size's minimum, with no rounding, or is no squares at all. The list that's made for the report has each such carton once, and no other. A carton rests on just the cartons that it overlaps, by the exact number of squares on each, and bridges exactly when there are two or more. | Reading the `minimum support` lines. Printing that list, with its heading, its order and `needs`. The percentages and totals in the report. |
 | Towers | None are found exactly when the stack has one layer, or chains of cartons resting on each other join it all. Otherwise each carton is in just one tower, and two share one exactly when such a chain joins them. The top is found to be untied exactly when a layer above the bottom one has two or more cartons, and no carton there or higher bridges. | Printing the note about an untied top. |
 | Air | A square is in a channel exactly when every layer leaves it clear, and then in just one. Two share a channel exactly when a path of such squares joins them, side to side. Each other square is put down to the lowest layer that blocks it. | Whether a channel is called "through vent holes". |
 | A carton's air | It's exactly the number of the carton's own holes that every layer leaves clear. It's too little exactly when it's under the size's minimum, with no rounding, and `needs` is the fewest squares that aren't. The list that's made for the report has each such carton once, and no other. Two share an entry exactly when they cover the same squares and have the same holes. An entry puts each blocked hole down to just the lowest layer that blocks it. | Reading the `minimum air` lines. Printing that list, with its order, its ranges of layers and `too few holes`. The percentages, `Least air` and the note on cartons with no air. |
-| The verdict | A stack passes exactly when it has no carton under the minimum support, no separate towers, a square that's clear all the way up, and no carton with too little air. So none passes with a carton that hangs in the air, or with one that gets no air though its minimum is above 0%. The exit code is then 0, and otherwise 1, unless the report can't be written, which gives 3. With 0 or 1, the whole report was printed, and it ends in `Result: PASS` exactly with 0. A plan that can't be read or is refused gives 2. | Reading the file and the options, and that a correct plan is accepted as a whole. The rest of the report's text, including its order and its drawings. |
+| The verdict | A stack passes exactly when it has no poorly supported carton, no separate towers, a square that's clear all the way up, and no carton with too little air. So none passes with a carton that hangs in the air, whatever its minimum, or with one that gets no air though its minimum is above 0%. The exit code is then 0, and otherwise 1, unless the report can't be written, which gives 3. With 0 or 1, the whole report was printed, and it ends in `Result: PASS` exactly with 0. A plan that can't be read or is refused gives 2. | Reading the file and the options, and that a correct plan is accepted as a whole. The rest of the report's text, including its order and its drawings. |
 
 The proofs take the claims of Stet's own libraries as given. No rule depends on a check at run time.
 
 For the rest, whole reports are compared with those of a separate, plain model on thousands of generated
 plans, and damaged plans have to be checked or refused with no crash. The built program is run on the
-tallest stacks that are allowed, on a 1 mm grid and on a tiny one, with and without a minimum air.
+tallest stacks that are allowed, on a 1 mm grid and on a tiny one, with and without a minimum air. On the tiny
+one, it's also run with nearly every carton under its size's minimum support.
