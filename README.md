@@ -101,22 +101,52 @@ left square. `--detail` draws each layer as it's stacked.
 
 ## What's proved, and what isn't
 
-These are proved for every run that finishes. That the program never crashes or hangs is only tested.
+These rules are proved for every run that finishes:
 
-| Subject | Proved | Where the proof stops: these are only tested |
-|-|-|-|
-| Drawings | A drawing that's accepted is an exact picture of the cartons and holes that were read from it, so no mark is ignored or made up. Each carton has the sides of a declared size. A correct drawing with a carton in it is never refused, and gives just the outlines that were drawn. | Splitting the plan into declarations, drawings and comments, and reading its names and numbers. Placing a mistake. |
-| Turns and mirrors | A move takes each carton, with its size and its holes, to just where it should go. None is lost or added, overlaps another or leaves the pallet. Each entry in the list gives the drawing that it names, after just its moves, in the order written. Every carton that's stacked has a declared size. | Which words name which move. Splitting the list into entries and counts, and stacking them all in its order. |
-| Limits | No stack of more than a million cartons or 200 million squares is accepted. | That every smaller one is, and the time and memory that it takes. |
-| Support | A carton's support is exactly the number of its squares that the layer below covers. It's poor exactly when that's under its size's minimum, with no rounding, or is no squares at all. The list that's made for the report has each such carton once, and no other. A carton rests on just the cartons that it overlaps, by the exact number of squares on each, and bridges exactly when there are two or more. | Reading the `minimum support` lines. Printing that list, with its heading, its order and `needs`. The percentages and totals in the report. |
-| Towers | None are found exactly when the stack has one layer, or chains of cartons resting on each other join it all. Otherwise each carton is in just one tower, and two share one exactly when such a chain joins them. The top is found to be untied exactly when a layer above the bottom one has two or more cartons, and no carton there or higher bridges. | Printing the note about an untied top. |
-| Air | A square is in a channel exactly when every layer leaves it clear, and then in just one. Two share a channel exactly when a path of such squares joins them, side to side. Each other square is put down to the lowest layer that blocks it. | Whether a channel is called "through vent holes". |
-| A carton's air | It's exactly the number of the carton's own holes that every layer leaves clear. It's too little exactly when it's under the size's minimum, with no rounding, and `needs` is the fewest squares that aren't. The list that's made for the report has each such carton once, and no other. Two share an entry exactly when they cover the same squares and have the same holes. An entry puts each blocked hole down to just the lowest layer that blocks it. | Reading the `minimum air` lines. Printing that list, with its order, its ranges of layers and `too few holes`. The percentages, `Least air` and the note on cartons with no air. |
-| The verdict | A stack passes exactly when it has no poorly supported carton, no separate towers, a square that's clear all the way up, and no carton with too little air. So none passes with a carton that hangs in the air, whatever its minimum, or with one that gets no air though its minimum is above 0%. The exit code is then 0, and otherwise 1, unless the report can't be written, which gives 3. With 0 or 1, the whole report was printed, and it ends in `Result: PASS` exactly with 0. A plan that can't be read or is refused gives 2. | Reading the file and the options, and that a correct plan is accepted as a whole. The rest of the report's text, including its order and its drawings. |
+- **Drawings.** An accepted drawing shows exactly the cartons and holes that were read from it, so no mark
+  is ignored or made up. Each carton has a declared size. A correct drawing with a carton in it is never
+  refused, and gives just the outlines that were drawn.
+- **Turns and mirrors.** Each entry in the stacking list gives the drawing that it names, after its moves
+  in the order written. Every carton goes just where it should, with its size and its holes. None is lost
+  or added, overlaps another or leaves the pallet.
+- **Limits.** No stack of more than a million cartons or 200 million squares is accepted.
+- **Support.** Above the bottom layer, a carton's support is exactly the number of its squares that the
+  layer below covers. It's poor exactly when that's under its size's minimum, with no rounding, or is no
+  squares at all. Each such carton is found once, and no other is.
+- **Bridging.** A carton rests on just the cartons that it overlaps in the layer below, with the right
+  number of squares on each. It bridges exactly when there are two or more.
+- **Towers.** Two cartons are in the same tower exactly when a chain of cartons, each resting on or under
+  the next, joins them. Separate towers are found exactly when there's more than one, unless the stack has
+  just one layer.
+- **An untied top** is found exactly when a layer above the bottom one has two or more cartons, and no
+  carton there or higher bridges. So one bridging carton on top counts as a tie, whatever stands beside it.
+- **Air channels.** A square is in a channel exactly when every layer leaves it clear. Two such squares
+  are in the same channel exactly when a path of them joins the two, side to side. Every other square is
+  put down to the lowest layer that blocks it.
+- **A carton's air** is exactly the number of its own holes that every layer leaves clear. It's too little
+  exactly when that's under its size's minimum, with no rounding. Each such carton is found once, and no
+  other is. They're grouped exactly when they cover the same squares and have the same holes, and each
+  blocked hole is put down to the lowest layer that blocks it.
+- **The verdict.** A stack passes exactly when it has an open air channel, and no poorly supported carton,
+  separate towers or carton with too little air. So none passes with a carton that hangs in the air, or
+  with one that gets no air though its minimum is above 0%.
+- **The exit code** is 0 for a stack that passes and 1 for one that fails, once the whole report is
+  written. The report ends in `Result: PASS` exactly when the stack passes. A plan that can't be read or is
+  refused gives 2, and a report that can't be written gives 3.
 
 The proofs take the claims of Stet's own libraries as given. No rule depends on a check at run time.
 
-For the rest, whole reports are compared with those of a separate, plain model on thousands of generated
-plans, and damaged plans have to be checked or refused with no crash. The built program is run on the
-tallest stacks that are allowed, on a 1 mm grid and on a tiny one, with and without a minimum air. On the tiny
-one, it's also run with nearly every carton under its size's minimum support.
+These jobs are only tested:
+
+- **Reading the plan's text.** The rules above are about the plan as it was read, so a misread plan could
+  still get the wrong verdict. Reading covers comments, names, numbers, `minimum` lines, where each drawing
+  starts and ends, which words name which move, and stacking every entry and repeat in order. It also
+  covers accepting a correct plan as a whole, and saying where a mistake is.
+- **Printing what was found.** Of the report's text, only `Result: PASS` is proved. Its lists, counts,
+  percentages, `needs` figures, notes and drawings aren't, and nor are the faults named after `FAIL`.
+- **Reading the options and the file.** `--help` exits with 0 and checks nothing, even if a plan is named.
+- **Finishing:** that the program never crashes or hangs, and the time and memory that it takes.
+
+The tests compare whole reports with those of a separate, plain model on thousands of generated plans.
+Damaged plans have to be checked or refused with no crash. The built program is also run on the tallest
+stacks that are allowed, on a 1 mm grid and on a tiny one.
