@@ -40,3 +40,44 @@ Each of these does what NOTES.md or README.md says, but could hurt a user. The w
 
 The open question in NOTES.md still needs an answer too. As it says, a carton with nothing under it fails
 with `needs 1`, even under `minimum support 0%`.
+
+## 2027-01-07, second review of the same code
+
+**No bug found.** This one looked where the review above didn't.
+
+### What was tried
+- The tickets' promise that old plans get the same report: 5,000 generated plans against the build from
+  before support by size, and 5,000 against the one from before `minimum air`. Nothing differed but the
+  note on air that its ticket asked for.
+- On the first 5,000, giving each size the general minimum changed only the support heading, and stacking
+  the drawings from `--detail` gave the same findings. A stray mark was placed at its line and column.
+- Pipes that stall for two minutes, a named pipe, a terminal, signals while reading, working and writing,
+  and a limit on the report's file size. No run that was cut off exited with 0 or 1.
+- Awkward shapes: a channel that snakes across a 1 mm grid, 600,000 separate channels, crossed slats, a
+  row of 100,000 cartons, and 100,000 layers listed on one line. None took over 3 s.
+- Names with accents, wide or invisible characters, and lines in the wrong place.
+- Two gaps that README.md names, neither likely to hurt. `-h` beside a failing plan exits with 0, and a
+  300-letter name in a million layers still gets its report.
+
+### For the owner to decide
+These also keep to README.md and NOTES.md. The worst is first, and the five above are still open.
+
+6. **A stack that leans until it would fall can pass, with no note on it.** On a 12 x 3 pallet with
+   `minimum support 75%`, stack eight layers of one 4 x 3 carton, each one column to the right of the
+   last. The middle of the upper seven is then two columns beyond the bottom carton's edge. Each has 75%
+   on the layer just below, so it gives `Towers: none` and `Result: PASS`. (Its air channel is the bare
+   last column, as in case 4.) Should a lean that adds up be reported?
+7. **A layer that's lined up under a `repeat` is stacked only once.** With the layer of
+   examples/interlocked.plan, this passes as `50 in 5 layers`, with four layers in columns:
+
+       repeat 4: A
+                 A turned 180
+
+   Someone who meant `repeat 4: A, A turned 180` has had a different stack checked, and only the counts
+   and the table of layers show it. Should a line that's indented further than the `repeat` be refused?
+8. **A declaration straight under a drawing can be reported as missing.** In examples/interlocked.plan,
+   move `minimum support 75%` to just under the drawing's last row. It's refused with
+   ``the plan needs a line like `minimum support 75%` `` and no line number, though those very words are
+   in the file. The same happens if it's after the stacking list. A `carton half 3 x 2` under the drawing
+   gives `no carton called half is declared`, at a correct `minimum support 90% for half`. Refusing is
+   right, but neither message points to the missing blank line. Should they?
