@@ -696,3 +696,36 @@ test "a mistake in a minimum support exits with 2, and so does having none" with
       == CommandResult { exit_code: 2, stderr: "palletcheck: {message}\n" }
   })
 }
+
+// These are its plans that were misread, or refused for the wrong reason.
+const ten_cartons = """
+  +-++-++-++-+
+  |o||o||o||o|
+  |o||o||o||o|
+  +-++-++-++-+
+  +--++--++--+
+  |oo||oo||oo|
+  +--++--++--+
+  +--++--++--+
+  |oo||oo||oo|
+  +--++--++--+
+  """
+
+// Takes eleven lines, with no blank one after them.
+fn layer_called(name: Str) -> Text { "layer {name}\n  {ten_cartons.replace("\n", "\n  ")}\n" }
+
+const declarations = "pallet 12 x 10\nminimum support 75%\ncarton A15C 4 x 3\n\n"
+
+fn expect_refusal(plan: Str, message: Str) {
+  with_tool(() => {
+    expect run_command("", input: plan)
+      == CommandResult { exit_code: 2, stderr: "palletcheck: {message}\n" }
+  })
+}
+
+test "a # in a name is refused, and doesn't drop the rest of the list" with scenarios {
+  expect_refusal(
+    "{declarations}{layer_called("P#1")}\nstack\n  P#1, P#1, P#1\n",
+    "line 5: `#` starts a comment, and a comment needs a space before it",
+  )
+}
