@@ -39,6 +39,18 @@ fn is_line_break(c: Char) -> Bool {
   c is '\r' | '\u{b}' | '\u{c}' | '\u{85}' | '\u{2028}' | '\u{2029}'
 }
 
+// Returns what's left of a line once its comment is dropped.
+fn without_comment(whole: Str) -> Str {
+  // Nothing is dropped, unless it begins with a `#` that starts the line or follows white space.
+  claim if succeeds {
+    whole.starts_with(result)
+      and (result.size == whole.size or whole[result.size] == '#')
+      and (result.size == whole.size or result.char_list().last_items(1).all(c => c.is_space()))
+  }
+
+  whole.cut('#').0
+}
+
 // Blank lines are kept, since they end drawings. Lines that only hold a comment aren't.
 fn split_lines(text: Str) -> List<Line> {
   var lines = List<Line>()
@@ -47,8 +59,8 @@ fn split_lines(text: Str) -> List<Line> {
       fail PlanError { line: index + 1, message: "a line has to end with LF or CR LF" }
     }
 
-    (content, comment) = whole.cut('#')
-    if content.is_blank() and comment is not none { continue }
+    content = without_comment(whole)
+    if content.is_blank() and whole.has('#') { continue }
     indent = content[..content.size - content.trim_start().size]
     lines.push(Line { number: index + 1, indent, text: content.trim() })
   }

@@ -33,6 +33,27 @@ test "comments, Windows line endings and a byte order mark change nothing" {
   expect parse(plan.replace("++..\n", "++..  # a row\n# a comment\n")) == parse(plan)
 }
 
+fn read_or_none(lines: [Text]) -> Plan? {
+  parse(lines.join("\n")) catch _ { none }
+}
+
+test "wherever a # is, it drops text only at the start of a line or after white space" {
+  var lines = (plan + "\nrepeat 2: A, A turned 180").lines().map(line => "{line}")
+  at = each(0..lines.size)
+  column = each(0..=lines[at].size)
+  before = lines[at][..column] + each("", " ", "\t", "\u{a0}", "\u{3000}", "à", "\u{200b}")
+  after = lines[at][column..] + each("", "#1", " # more")
+  lines[at] = "{before}#{after}"
+  if before.is_empty() or [" ", "\t", "\u{a0}", "\u{3000}"].any(space => before.ends_with(space)) {
+    commented = read_or_none(lines)
+    if before.is_blank() { _ = lines.remove(at) } else { lines[at] = before }
+    expect commented == read_or_none(lines)
+  } else {
+    expect refusal(plan, lines.join("\n"))
+      == "line {at + 1}: `#` starts a comment, and a comment needs a space before it"
+  }
+}
+
 test "a comment that ends in a lone CR doesn't swallow the next layer" {
   expect refusal("  A", "A  # the base\rA turned 180").starts_with("line 10: a line has to end")
 }
