@@ -24,6 +24,7 @@
    it's listed exactly once.
 9. A stack never passes with a poorly supported carton, separate towers, no open air channel or a
    carton with too little air. One with none of those faults always passes.
+10. Nothing that I write is dropped as a comment unless its `#` starts the line or follows white space.
 
 ## Other rules
 - The pallet fully supports the bottom layer.
@@ -47,8 +48,9 @@
 - A carton is at least 2 x 2 squares. Two sizes can't have the same sides, since a drawing couldn't tell
   them apart.
 - Every drawing is checked, even if it isn't stacked, and needs at least one carton.
-- A name is one word, with no comma, colon or control character. Capitals matter, and `#` starts a
-  comment anywhere.
+- A name is one word, with no comma, colon, `#` or control character. Capitals matter.
+- Any Unicode white space will do before a comment's `#`, such as a no-break space. A zero-width space
+  won't.
 - Lines end with LF or CR LF. Any other kind of line break inside a line is refused, even in a comment.
 - Only the first mistake that's found in a plan is reported.
 - Open squares are one channel if they share a side. It's "through vent holes" if any part of it is.

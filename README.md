@@ -44,6 +44,9 @@ since the report repeats them for each layer. 141 means that the report's reader
 
 Sizes are width x depth, in grid squares. Declare as many cartons and draw as many layers as you need.
 
+**A comment** runs from a line's first `#` to its end. That `#` has to start the line or follow white
+space. Straight after any other character, as in `P#1`, it's a mistake. Inside a comment, `#` is free.
+
 **Minimums** for each carton's support and air go anywhere among the declarations:
 
     minimum support 75%

@@ -40,7 +40,7 @@ fn is_line_break(c: Char) -> Bool {
 }
 
 // Returns what's left of a line once its comment is dropped.
-fn without_comment(whole: Str) -> Str {
+fn without_comment(whole: Str, line_number: Int) -> Str {
   // Nothing is dropped, unless it begins with a `#` that starts the line or follows white space.
   claim if succeeds {
     whole.starts_with(result)
@@ -48,7 +48,13 @@ fn without_comment(whole: Str) -> Str {
       and (result.size == whole.size or result.char_list().last_items(1).all(c => c.is_space()))
   }
 
-  whole.cut('#').0
+  (content, some(_)) = whole.cut('#') else return whole
+  if content.char_list().last() is some(before) and not before.is_space() {
+    message = "`#` starts a comment, and a comment needs a space before it"
+    fail PlanError { line: line_number, message }
+  }
+
+  content
 }
 
 // Blank lines are kept, since they end drawings. Lines that only hold a comment aren't.
@@ -59,8 +65,8 @@ fn split_lines(text: Str) -> List<Line> {
       fail PlanError { line: index + 1, message: "a line has to end with LF or CR LF" }
     }
 
-    content = without_comment(whole)
-    if content.is_blank() and whole.has('#') { continue }
+    content = without_comment(whole, index + 1)
+    if content.is_blank() and content.size < whole.size { continue }
     indent = content[..content.size - content.trim_start().size]
     lines.push(Line { number: index + 1, indent, text: content.trim() })
   }
