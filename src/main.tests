@@ -729,3 +729,13 @@ test "a # in a name is refused, and doesn't drop the rest of the list" with scen
     "line 5: `#` starts a comment, and a comment needs a space before it",
   )
 }
+
+test "a layer that's lined up under a repeat is refused, and isn't stacked once" with scenarios {
+  (rest, line) =
+    each(("            A turned 180\n", 19), ("  # and then, each time\n\n\tA turned 180\n", 21))
+  expect_refusal(
+    "{declarations}{layer_called("A")}\nstack\n  repeat 4: A\n{rest}",
+    "line {line}: a repeat covers only its own line, so the next line needs just the same indent. "
+      + "To repeat several layers, put commas between them",
+  )
+}
