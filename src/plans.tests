@@ -253,6 +253,33 @@ test "layers repeat in the order that they're listed" {
   expect stack.map(level => level.layer.cartons[0].outline.left) == [0, 0, 2, 0, 2, 0, 0]
 }
 
+// The last of these only names a layer that's called `repeat`.
+table ListLine | text: Str             | is_repeat: Bool | layers: Int {
+  plain        | "A, A"                | false           | 2
+  thrice       | "repeat 3: A"         | true            | 3
+  once         | "repeat  1 :A # note" | true            | 1
+  lookalike    | "repeat # note: A"    | false           | 1
+}
+
+test "a list is refused exactly where the indent changes after a repeat" {
+  indents = ["", " ", "  ", "\t"]
+  gap = each("", "\n      # a comment\n \t\n")
+  listed = List.filled_by(3, _ => (indents[each(0..4)], each(ListLine.all)))
+  var text = plan.replace("stack\n  A", "layer repeat\n..++\n..++\n\nstack\n")
+  for at, (indent, line) in listed {
+    text.add("{indent}{line.text}\n")
+    if at > 0 and listed[at - 1].1.is_repeat and indent != listed[at - 1].0 {
+      expect refusal(plan, text + "A\n")
+        .starts_with("line {text.lines().size}: a repeat covers only its own line")
+      return
+    }
+
+    text.add(gap)
+  }
+
+  expect parse(text).stack.size == listed.sum(((_, line)) => line.layers)
+}
+
 test "moves are made in the order that they're written" {
   square_plan =
     "pallet 3 x 3\nminimum support 1%\ncarton c 2 x 2\nlayer A\n++.\n++.\n...\n\nstack\n"
