@@ -51,6 +51,7 @@
 - A name is one word, with no comma, colon, `#` or control character. Capitals matter.
 - Any Unicode white space will do before a comment's `#`, such as a no-break space. A zero-width space
   won't.
+- Indents are the same only if they have the same characters, so a tab never matches spaces.
 - Lines end with LF or CR LF. Any other kind of line break inside a line is refused, even in a comment.
 - Only the first mistake that's found in a plan is reported.
 - Open squares are one channel if they share a side. It's "through vent holes" if any part of it is.

@@ -68,6 +68,10 @@ between them. `repeat N:` stacks the rest of its line N times. After a layer's n
 `turned 90`, `turned 180`, `turned 270` (all clockwise), `mirrored left-right` and `mirrored front-back`
 (which swaps the drawing's first and last rows). They're applied in the order written.
 
+A repeat covers only its own line. So the list's next line, whether or not it's a `repeat` too, must have
+exactly the same indent, or it's a mistake. Blank lines and lines with only a comment are skipped. Indent
+the list's other lines as you like.
+
 ## Reading the report
 
 - **Support** is the number of a carton's squares that lie on cartons of the layer just below. Exactly the

@@ -322,9 +322,9 @@ fn parse_level(line: Line, entry: Str, edit patterns: Patterns) -> Level {
   Level { label: words.join(" "), layer: patterns.make(name, written) }
 }
 
-// Splits `repeat 3: A, B` into its count and its layers. A line with no colon is stacked once.
-fn parse_repeat(line: Line) -> (Int, Str) {
-  (prefix, some(entries)) = line.text.cut(':') else return (1, line.text)
+// Splits `repeat 3: A, B` into its count and its layers. A line with no colon isn't a repeat.
+fn parse_repeat(line: Line) -> (Int, Str)? {
+  (prefix, some(entries)) = line.text.cut(':') else return none
   usage = line.error("expected a count of 1 or more, as in `repeat 3: A, B`")
   ["repeat", digits] = prefix.words().list() else fail usage
   count = digits.to_int() else fail usage
@@ -361,11 +361,21 @@ fn parse_stack(lines: [Line], drawn: Map<Text, Frozen<Layer>>, pallet: Pallet) -
   claim if succeeds { is_within_limits(result, pallet) }
 
   var stack = List<Level>(), cartons: i128 = 0, patterns = Patterns(drawn)
+  var required_indent: Str? = none  // only just after a repeat
   for line in lines {
     invariant cartons == cartons_in(stack) and is_within_limits(stack, pallet)
 
     if line.text.is_empty() { continue }
-    (count, entries) = parse_repeat(line)
+    if required_indent is some(indent) and line.indent != indent {
+      fail line.error(
+        "a repeat covers only its own line, so the next line needs just the same indent. "
+          + "To repeat several layers, put commas between them"
+      )
+    }
+
+    repeat = parse_repeat(line)
+    required_indent = if repeat is none { none } else { line.indent[..] }
+    (count, entries) = repeat else (1, line.text[..])
     levels = entries.split(',').list().map(entry => parse_level(line, entry, edit patterns))
     cartons += i128(count) * levels.sum(level => level.layer.cartons.size)
     if cartons > max_cartons {
