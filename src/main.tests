@@ -739,3 +739,78 @@ test "a layer that's lined up under a repeat is refused, and isn't stacked once"
       + "To repeat several layers, put commas between them",
   )
 }
+
+const ends_at_blank_line = "a drawing ends at a blank line, so put one before this line"
+const comes_before_stack = "declarations and drawings come before `stack`"
+
+test "a declaration straight under a drawing is named, and isn't called missing" with scenarios {
+  (minimum, misplaced, line) = each(
+    ("", "minimum support 75%", 15),
+    ("minimum support 90% for half\n", "carton half 3 x 2", 16),
+  )
+  expect_refusal(
+    "pallet 12 x 10\n{minimum}carton A15C 4 x 3\n\n{layer_called("A")}{misplaced}\n\n"
+      + "stack\n  A, A turned 180\n",
+    "line {line}: {ends_at_blank_line}",
+  )
+}
+
+test "so is a declaration after the stacking list" with scenarios {
+  expect_refusal(
+    "pallet 12 x 10\ncarton A15C 4 x 3\n\n{layer_called("A")}\n"
+      + "stack\n  A, A turned 180\n\nminimum support 75%\n",
+    "line 19: {comes_before_stack}",
+  )
+}
+
+test "so is a drawing after the stacking list" with scenarios {
+  expect_refusal(
+    "{declarations}{layer_called("A")}\nstack\n  A, B turned 180\n\n{layer_called("B")}",
+    "line 20: {comes_before_stack}",
+  )
+}
+
+test "a plan that only comes close to those mistakes gets its report" with scenarios {
+  plan = "#pattern P#1\npallet 12 x 10 #100 mm a square\nminimum support 75%\t## as agreed\n"
+    + "carton A15C 4 x 3\n\n{layer_called("carton # was P#1")}stack\n      carton\n"
+    + "  repeat 1: carton turned 180, carton\n            # the top one\n  carton turned 180\n"
+  expected = """
+    Cartons: 40 in 4 layers
+      A15C  4 x 3  40
+
+    Layers, from the bottom up:
+      Layer  Pattern            Cartons  Least support  Bridging
+          1  carton                  10           100%         0
+          2  carton turned 180       10           100%        10
+          3  carton                  10           100%        10
+          4  carton turned 180       10           100%        10
+
+    Support: every carton has at least 75%
+
+    Towers: none
+
+    Air channels: 4 open from bottom to top
+      row 2, column 2: 1 square through vent holes
+      row 2, column 11: 1 square through vent holes
+      row 9, column 2: 1 square through vent holes
+      row 9, column 11: 1 square through vent holes
+      layer 2 blocks 16 squares open below it
+      note: no air reaches 24 cartons
+
+    Air from above (o open, x blocked higher up, # blocked by the bottom layer):
+      ############
+      #o##x##x##o#
+      #x##x##x##x#
+      ############
+      ############
+      #xx##xx##xx#
+      ############
+      ############
+      #ox##xx##xo#
+      ############
+
+    Result: PASS
+
+    """
+  expect_report(plan, "", 0, expected)
+}
