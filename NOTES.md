@@ -25,6 +25,7 @@
 9. A stack never passes with a poorly supported carton, separate towers, no open air channel or a
    carton with too little air. One with none of those faults always passes.
 10. Nothing that I write is dropped as a comment unless its `#` starts the line or follows white space.
+11. A plan with a misplaced line, as README.md defines it, is never told that something is missing.
 
 ## Other rules
 - The pallet fully supports the bottom layer.
@@ -53,5 +54,7 @@
   won't.
 - Indents are the same only if they have the same characters, so a tab never matches spaces.
 - Lines end with LF or CR LF. Any other kind of line break inside a line is refused, even in a comment.
-- Only the first mistake that's found in a plan is reported.
+- Only the first mistake that's found in a plan is reported. A misplaced line is found before any other
+  mistake in a drawing's rows or in the list, except a bad line break or `#`.
+- A line's first word runs to the first space or tab, so `carton,` doesn't make a line misplaced.
 - Open squares are one channel if they share a side. It's "through vent holes" if any part of it is.

@@ -72,6 +72,12 @@ A repeat covers only its own line. So the list's next line, whether or not it's 
 exactly the same indent, or it's a mistake. Blank lines and lines with only a comment are skipped. Indent
 the list's other lines as you like.
 
+**A misplaced line** is one whose first word is `pallet`, `minimum`, `carton` or `layer`, in a drawing or
+in the stacking list. It's a mistake at that line, since a drawing ends at a blank line, and declarations
+and drawings come before `stack`. The first one is reported ahead of any complaint that something is
+missing, undeclared or not drawn, or that a drawing has the wrong depth. A line of the list can still start
+with one of those words if a layer of that name is drawn, and `stack` can go straight under a drawing.
+
 ## Reading the report
 
 - **Support** is the number of a carton's squares that lie on cartons of the layer just below. Exactly the

@@ -34,6 +34,11 @@ data Line { number: Int, indent: Text, text: Text }
 
 fn Line.error(self, message: Str) -> PlanError { PlanError { line: @number, message } }
 
+// The words that begin a declaration or a drawing.
+type Keyword = pallet | minimum | carton | layer
+
+fn Line.keyword(self) -> Keyword? { Keyword.from_name(try @text.words().first()) }
+
 // An editor may start a new line at any of these, though `lines` doesn't.
 fn is_line_break(c: Char) -> Bool {
   c is '\r' | '\u{b}' | '\u{c}' | '\u{85}' | '\u{2028}' | '\u{2029}'
@@ -217,7 +222,29 @@ fn Declarations.add_drawing(edit self, heading: Line, rows: [Line]) {
   [_, word] = heading.text.words().list() else fail heading.error("expected `layer NAME`")
   name = parse_name(heading, word)
   if @drawings.has(name) { fail heading.error("layer {name} is drawn twice") }
+  if rows.first_where(row => row.keyword() is not none) is some(misplaced) {
+    fail misplaced.error("a drawing ends at a blank line, so put one before this line")
+  }
+
   @drawings[name] = Drawing { heading, rows }
+}
+
+// A layer can have a keyword as its name, and then a line of the list can begin with it.
+fn Declarations.check_none_in_list(self, list: [Line]) {
+  for line in list {
+    if line.keyword() is some(keyword) and not @drawings.has(keyword.name) {
+      fail line.error("declarations and drawings come before `stack`")
+    }
+  }
+}
+
+// This has to wait for all the declarations, since a size can be declared after its minimum.
+fn Declarations.check_named_sizes(self) {
+  for (name, line) in @named_sizes {
+    if not @sizes.any(size => size.name == name) {
+      fail line.error("no carton called {name} is declared")
+    }
+  }
 }
 
 fn Declarations.read_drawings(self, pallet: Pallet) -> Map<Text, Frozen<Layer>> {
@@ -241,13 +268,15 @@ fn parse_declarations(lines: [Line]) -> Declarations {
   while next < lines.size {
     line = lines[next]
     next += 1
-    keyword = line.text.words().first() else continue
+    if line.text.is_empty() { continue }
+    keyword = line.keyword()
+      else fail line.error("expected pallet, minimum, carton, layer, or stack alone on its line")
     match keyword {
-      "pallet" => {
+      :pallet => {
         if declared.pallet is not none { fail line.error("the pallet is declared twice") }
         declared.pallet = parse_pallet(line)
       }
-      "minimum" => match line.text.words().list() {
+      :minimum => match line.text.words().list() {
         [_, "support", ..] => declared.add_minimum(line, :support)
         [_, "air", ..] => declared.add_minimum(line, :air)
         else => fail line.error(
@@ -255,20 +284,12 @@ fn parse_declarations(lines: [Line]) -> Declarations {
             + "`minimum air 5%`"
         )
       }
-      "carton" => declared.add_size(line)
-      "layer" => {
+      :carton => declared.add_size(line)
+      :layer => {
         first_row = next
         while next < lines.size and not lines[next].text.is_empty() { next += 1 }
         declared.add_drawing(line, lines[first_row..next])
       }
-      else => fail line.error("expected pallet, minimum, carton, layer, or stack alone on its line")
-    }
-  }
-
-  // This has to wait, since a size can be declared after its minimum.
-  for (name, line) in declared.named_sizes {
-    if not declared.sizes.any(size => size.name == name) {
-      fail line.error("no carton called {name} is declared")
     }
   }
 
@@ -414,6 +435,10 @@ pub fn parse(text: Str) -> Plan {
   lines = split_lines(text)
   heading = lines.find_where(line => line.text == "stack")
   declared = parse_declarations(lines[..heading else lines.size])
+
+  // A misplaced line comes first, since it may be the very thing that would seem to be missing.
+  if heading is some(at) { declared.check_none_in_list(lines[at + 1..]) }
+  declared.check_named_sizes()
   pallet = declared.pallet else fail missing("pallet 12 x 10")
   minimum_support = declared.minimum_support
   if minimum_support.is_empty() { fail missing("minimum support 75%") }

@@ -341,8 +341,9 @@ test "moves are made in the order that they're written" {
 }
 
 test "a repeat has just that word and one count" {
-  expect refusal("  A", each("layer 2: A", "repeat 2 3: A"))
+  expect refusal("  A", each("layers 2: A", "repeat 2 3: A"))
     == "line 10: expected a count of 1 or more, as in `repeat 3: A, B`"
+  expect refusal("  A", "layer 2: A") == "line 10: {comes_before_stack}"
 }
 
 test "a mistake in the stacking list is refused" {
