@@ -42,23 +42,44 @@ pub fn Carton.new(take size: CartonSize, outline: Rect, take vents: Set<Square>)
   Carton { size, outline, vents }
 }
 
+// A layer files its cartons by tile, since an entry for each square takes gigabytes on a fine grid.
+// Larger tiles would take less memory, but have more cartons to search.
+const tile_side = 8
+
+fn tile_of(square: Square) -> Square { Square { x: square.x / tile_side, y: square.y / tile_side } }
+
+// The tiles that an outline reaches into.
+fn tiles_of(outline: Rect) -> Rect {
+  claim every square: Square {
+    if outline.has(square) { result.has(tile_of(square)) }
+  }
+
+  first = tile_of(outline.corner())
+  last = tile_of(Square { x: outline.right - 1, y: outline.bottom - 1 })
+  Rect { left: first.x, top: first.y, right: last.x + 1, bottom: last.y + 1 }
+}
+
+spec fn is_filed(by_tile: Map<Square, List<Size>>, tile: Square, index: Int) -> Bool {
+  by_tile.get(tile) is some(filed) and filed.any(other => other == index)
+}
+
 pub type Layer {
   pub readonly pallet: Pallet,
   pub readonly cartons: List<Carton> = [],
-  owners: Map<Square, Size> = Map(),  // the position in `cartons` of the carton on each square
+  by_tile: Map<Square, List<Size>> = Map(),  // positions in `cartons`
 }
   claim every carton in @cartons { @pallet.holds(carton.outline) }
   claim every i, a in @cartons {
     every j, b in @cartons { i == j or not a.outline.overlaps(b.outline) }
   }
 
-  // `owners` says just what the outlines say, so no two cartons share a square.
-  claim every square, index in @owners {
-    index < @cartons.size and @cartons[index].outline.has(square)
+  // Each carton is filed under the tile of every square that it covers.
+  claim every _, filed in @by_tile {
+    every index in filed { index < @cartons.size }
   }
   claim every index, carton in @cartons {
     every square: Square {
-      if carton.outline.has(square) { @owners.get(square) == index }
+      if carton.outline.has(square) { is_filed(@by_tile, tile_of(square), index) }
     }
   }
 
@@ -73,7 +94,8 @@ pub fn Layer.carton_at(self, square: Square) -> Size? {
   claim if result is some(index) { index < @cartons.size }
   claim every index, carton in @cartons { carton.outline.has(square) == (result == index) }
 
-  @owners.get(square)
+  filed = try @by_tile.get(tile_of(square))
+  filed.first_where(index => @cartons[index].outline.has(square))
 }
 
 pub spec fn Layer.is_free(self, outline: Rect) -> Bool {
@@ -93,11 +115,11 @@ pub fn Layer.has_room(self, outline: Rect) -> Bool {
         y: max(carton.outline.top, outline.top),
       }
 
-      outline.has(shared) and carton.outline.has(shared) and @owners.has(shared)
+      outline.has(shared) and carton.outline.has(shared) and @carton_at(shared) is not none
     }
   }
 
-  squares.all(square => @pallet.deck().has(square) and not @owners.has(square))
+  squares.all(square => @pallet.deck().has(square) and @carton_at(square) is none)
 }
 
 pub fn Layer.add(edit self, take carton: Carton) {
@@ -105,6 +127,21 @@ pub fn Layer.add(edit self, take carton: Carton) {
   proved require @is_free(carton.outline)
   claim identical(@cartons, old @cartons + [old carton]) and @pallet == old @pallet
 
-  for square in carton.outline.squares() { @owners[square] = @cartons.size }
+  tiles = tiles_of(carton.outline).squares()
+  for at, tile in tiles {
+    invariant every _, filed in @by_tile {
+      every index in filed { index <= @cartons.size }
+    }
+
+    invariant every done in tiles[..at] { is_filed(@by_tile, done, @cartons.size) }
+    invariant every other: Square {
+      every index: Size {
+        if is_filed(old @by_tile, other, index) { is_filed(@by_tile, other, index) }
+      }
+    }
+
+    @by_tile.get_or_insert(tile, []).push(@cartons.size)
+  }
+
   @cartons.push(carton)
 }

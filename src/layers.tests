@@ -18,3 +18,23 @@ test "a layer knows which carton covers each square, and where there's room" {
   expect not layer.has_room(Rect { left: 1, top: 0, right: 3, bottom: 2 })
   expect not layer.has_room(Rect { left: 3, top: 0, right: 5, bottom: 2 })
 }
+
+test "a carton is found on just its own squares, however it lies across the tiles" {
+  var layer = Layer(Pallet { width: 30, depth: 30 })
+  (left, top) = (each(2, 7, 8, 9), each(2, 7, 8, 9))
+  (width, depth) = (each(2, 8, 9, 19), each(2, 8, 9, 19))
+  outlines = [
+    Rect { left: left - 2, top: top - 2, right: left, bottom: top },
+    Rect { left, top, right: left + width, bottom: top + depth },
+    Rect { left: left + width, top, right: left + width + 2, bottom: top + 2 },
+  ]
+
+  for outline in outlines {
+    size = CartonSize { name: "any", width: outline.width(), depth: outline.depth() }
+    layer.add(Carton { size, outline, vents: Set() })
+  }
+
+  for square in layer.pallet.deck().squares() {
+    expect layer.carton_at(square) == outlines.find_where(outline => outline.has(square))
+  }
+}
