@@ -14,7 +14,7 @@ pub data Air {
 // Any carton that covers the square has a hole there.
 pub spec fn leaves_clear(layer: Layer, square: Square) -> Bool {
   every carton in layer.cartons {
-    if carton.outline.has(square) { carton.vents.has(square) }
+    if carton.outline.has(square) { carton.vents.holes().has(square) }
   }
 }
 

@@ -23,8 +23,8 @@ pub data DrawingError { square: Square, message: Text }
 pub spec fn is_mark_of(mark: u8, carton: Carton, square: Square) -> Bool {
   is_on_side = square.x == carton.outline.left or square.x + 1 == carton.outline.right
   is_on_end = square.y == carton.outline.top or square.y + 1 == carton.outline.bottom
-  if is_on_side and is_on_end { return mark == '+' and not carton.vents.has(square) }
-  if carton.vents.has(square) { return mark == 'o' }
+  if is_on_side and is_on_end { return mark == '+' and not carton.vents.holes().has(square) }
+  if carton.vents.holes().has(square) { return mark == 'o' }
   mark == if is_on_side { '|' } else if is_on_end { '-' } else { ' ' }
 }
 
@@ -149,7 +149,7 @@ fn trace_outline(rows: [Text], start: Square) -> Rect {
   Rect { left: start.x, top: start.y, right: x + 1, bottom: y + 1 }
 }
 
-spec fn is_read(rows: [Text], outline: Rect, vents: Set<Square>, square: Square) -> Bool {
+spec fn is_read(rows: [Text], outline: Rect, vents: [Square], square: Square) -> Bool {
   0 <= square.y < rows.size
     and 0 <= square.x < rows[square.y].size
     and if vents.has(square) {
@@ -160,7 +160,7 @@ spec fn is_read(rows: [Text], outline: Rect, vents: Set<Square>, square: Square)
 }
 
 // Checks every mark on and inside the outline. A hole can be anywhere but on a corner.
-fn read_vents(rows: [Text], outline: Rect) -> Set<Square> {
+fn read_vents(rows: [Text], outline: Rect) -> List<Square> {
   claim if succeeds {
     every square in result { outline.has(square) }
   }
@@ -175,7 +175,7 @@ fn read_vents(rows: [Text], outline: Rect) -> Set<Square> {
     if is_drawn_in(rows, carton) and carton.outline == outline { succeeds }
   }
 
-  var vents = Set<Square>()
+  var vents = List<Square>()
   squares = outline.squares()
   for at, square in squares {
     invariant every found in vents { outline.has(found) and is_read(rows, outline, vents, found) }
@@ -184,7 +184,7 @@ fn read_vents(rows: [Text], outline: Rect) -> Set<Square> {
     mark = rows[square.y][square.x]
     expected = plain_mark(outline, square)
     if mark == vent and expected != corner {
-      vents.add(square)
+      vents.push(square)
     } else if mark != expected {
       message = "expected '{Char(expected)}' in this carton, but found '{Char(mark)}'"
       fail DrawingError { square, message }

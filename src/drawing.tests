@@ -40,7 +40,7 @@ test "the gap in a pinwheel isn't a carton, though it has a carton's size" {
 }
 
 test "a vent hole can be inside a carton or on a side" {
-  vents = read_rows(["+o-+", "| oo", "+--+"]).cartons[0].vents
+  vents = read_rows(["+o-+", "| oo", "+--+"]).cartons[0].vents.list()
   expect vents.map(square => (square.x, square.y)) == [(1, 0), (2, 1), (3, 1)]
 }
 

@@ -79,7 +79,7 @@ spec fn nothing_is_sealed_in(stack: [Frozen<Layer>], minimums: Minimums) -> Bool
     every carton in layer.cartons {
       if (minimums.by_size.get(carton.size.name) else minimums.for_all) is some(percent)
           and percent > 0 {
-        any vent in carton.vents { is_open(stack, vent) }
+        any vent in carton.vents.holes() { is_open(stack, vent) }
       }
     }
   }
@@ -120,7 +120,7 @@ proof fn shortfalls_decide_air(
     every carton in layer.cartons {
       area_of(carton.outline) > 0
         and (ventilation.air_of(carton, stack) == 0
-          or any vent in carton.vents { is_open(stack, vent) })
+          or any vent in carton.vents.holes() { is_open(stack, vent) })
     }
   }
 }

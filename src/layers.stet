@@ -1,5 +1,6 @@
 // Cartons, and the layers that they're laid out in.
 import ./grid { Pallet, Rect, Square }
+import ./vents { Vents }
 
 // An outline needs a square for each of its corners.
 pub type Side = Int where it >= 2
@@ -29,17 +30,17 @@ pub spec fn has_sides(size: CartonSize, width: Int, depth: Int) -> Bool {
 pub type Carton {
   pub readonly size: CartonSize,
   pub readonly outline: Rect,
-  pub readonly vents: Set<Square>,
+  pub readonly vents: Vents,
 }
   // Every carton, drawn or moved, has the sides of its size, and its holes are in it.
   claim has_sides(@size, @outline.right - @outline.left, @outline.bottom - @outline.top)
-  claim every vent in @vents { @outline.has(vent) }
+  claim @vents.outline == @outline
 
-pub fn Carton.new(take size: CartonSize, outline: Rect, take vents: Set<Square>) -> Carton {
+pub fn Carton.new(take size: CartonSize, outline: Rect, holes: [Square]) -> Carton {
   proved require has_sides(size, outline.right - outline.left, outline.bottom - outline.top)
-  proved require every vent in vents { outline.has(vent) }
+  proved require every hole in holes { outline.has(hole) }
 
-  Carton { size, outline, vents }
+  Carton { size, outline, vents: Vents(outline, holes) }
 }
 
 // A layer files its cartons by tile, since an entry for each square takes gigabytes on a fine grid.

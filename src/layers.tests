@@ -11,7 +11,7 @@ test "an outline matches a size in either orientation" {
 test "a layer knows which carton covers each square, and where there's room" {
   var layer = Layer(Pallet { width: 4, depth: 3 })
   outline = Rect { left: 0, top: 1, right: 2, bottom: 3 }
-  layer.add(Carton { size: small, outline, vents: Set() })
+  layer.add(Carton(small, outline, []))
   expect layer.carton_at(Square { x: 1, y: 2 }) == 0
   expect layer.carton_at(Square { x: 2, y: 2 }) is none
   expect layer.has_room(Rect { left: 2, top: 0, right: 4, bottom: 2 })
@@ -31,7 +31,7 @@ test "a carton is found on just its own squares, however it lies across the tile
 
   for outline in outlines {
     size = CartonSize { name: "any", width: outline.width(), depth: outline.depth() }
-    layer.add(Carton { size, outline, vents: Set() })
+    layer.add(Carton(size, outline, []))
   }
 
   for square in layer.pallet.deck().squares() {

@@ -95,7 +95,8 @@ spec fn Orientation.takes_carton(self, from: Carton, to: Carton, pallet: Pallet)
   to.size == from.size and every a: Square {
     every b: Square {
       if @takes(a, b, pallet) {
-        to.outline.has(b) == from.outline.has(a) and to.vents.has(b) == from.vents.has(a)
+        to.outline.has(b) == from.outline.has(a)
+          and to.vents.holes().has(b) == from.vents.holes().has(a)
       }
     }
   }
@@ -181,7 +182,7 @@ fn Orientation.carton(self, carton: Carton, pallet: Pallet) -> Carton {
   claim if @fits(pallet) { @takes_carton(carton, result, pallet) }
   claim if @fits(pallet) { @takes_outline(carton.outline, result.outline, pallet) }
 
-  vents = Set.of(carton.vents.map(vent => @square(vent, pallet)))
+  vents = carton.vents.list().map(vent => @square(vent, pallet))
   Carton(carton.size, @outline(carton.outline, pallet), vents)
 }
 

@@ -194,7 +194,7 @@ fn shortfall_lines(shortfall: Shortfall, found: Findings) -> List<Text> {
   needed = found.plan.minimum_air.needed(carton)
   place = "{carton_name(carton)} in {layer_ranges(shortfall.members)}"
   var lines: List<Text> = ["{place}: {air}, needs {needed}"]
-  holes = carton.vents.size
+  holes = carton.vents.list().size
   if holes < needed { lines.push("  too few holes: {counted(holes, "square")}") }
   for blockage in shortfall.blockages {
     lines.push("  layer {blockage.level + 1} blocks {counted(blockage.squares, "square")}")

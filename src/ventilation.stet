@@ -6,10 +6,11 @@ import ./grid { Pallet, Rect, Square }
 import ./layers { Carton, Layer }
 import ./minimums { Minimums }
 import ./towers { Member }
+import ./vents { Vents }
 
 // A carton's air is the number of its own holes that every layer leaves clear.
 pub spec fn air_of(carton: Carton, stack: [Frozen<Layer>]) -> Int {
-  carton.vents.keys().count(vent => is_open(stack, vent))
+  carton.vents.holes().count(vent => is_open(stack, vent))
 }
 
 pub spec fn has_air_of(counts: [List<Int>], stack: [Frozen<Layer>]) -> Bool {
@@ -105,7 +106,7 @@ fn short_members(stack: [Frozen<Layer>], counts: [List<Int>], minimums: Minimums
 pub data Blockage { level: Size, squares: Int }
 
 spec fn blocked_by(level: Size, carton: Carton, stack: [Frozen<Layer>]) -> Int {
-  carton.vents.keys().count(vent => is_lowest_blocker(stack, level, vent))
+  carton.vents.holes().count(vent => is_lowest_blocker(stack, level, vent))
 }
 
 // Each layer that's the lowest to block any of the holes is listed once, from the bottom up, with
@@ -122,21 +123,22 @@ spec fn are_blockages_of(blockages: [Blockage], carton: Carton, stack: [Frozen<L
     and every j in 0..blockages.size {
       every i in 0..j { blockages[i].level < blockages[j].level }
     }
-    and air_of(carton, stack) + blockages.sum(blockage => blockage.squares) == carton.vents.size
+    and air_of(carton, stack) + blockages.sum(blockage => blockage.squares)
+      == carton.vents.holes().size
 }
 
 fn blockages(carton: Carton, air: Air) -> List<Blockage> {
-  claim are_tallies_of(result, carton.vents.keys(), air.blockers)
+  claim are_tallies_of(result, carton.vents.holes(), air.blockers)
 
-  vents = carton.vents.keys()
+  holes = carton.vents.list()
   var counts = Map<Size, Int>()
-  for at, vent in vents {
+  for at, vent in holes {
     invariant every level: Size {
-      (counts.get(level) else 0) == vents[..at].count(done => air.blockers.get(done) == level)
+      (counts.get(level) else 0) == holes[..at].count(done => air.blockers.get(done) == level)
     }
 
     invariant every _, count in counts { 0 < count <= at }
-    invariant counts.values().sum() == vents[..at].count(done => air.blockers.has(done))
+    invariant counts.values().sum() == holes[..at].count(done => air.blockers.has(done))
 
     if air.blockers.get(vent) is some(level) { counts.increment(level) }
   }
@@ -156,28 +158,13 @@ fn blockages(carton: Carton, air: Air) -> List<Blockage> {
   found
 }
 
-// The holes are in reading order, so that it doesn't matter how a carton was drawn or moved.
-data Footprint { outline: Rect, holes: List<Square> }
-
-spec fn Footprint.is_of(self, carton: Carton) -> Bool {
-  @outline == carton.outline
-    and is_in_reading_order(@holes)
-    and every square: Square { @holes.has(square) == carton.vents.has(square) }
-}
-
-fn Footprint.of(carton: Carton) -> Footprint {
-  claim result.is_of(carton)
-
-  holes = carton.outline.squares().filter(square => carton.vents.has(square))
-  Footprint { outline: carton.outline, holes }
-}
-
 // Cartons with too little air that cover the same squares and have the same holes, so the same
 // layers block them. Both lists go from the bottom up.
 pub data Shortfall { members: List<Member>, blockages: List<Blockage> }
 
 spec fn are_alike(a: Carton, b: Carton) -> Bool {
-  a.outline == b.outline and every square: Square { a.vents.has(square) == b.vents.has(square) }
+  a.outline == b.outline
+    and every square: Square { a.vents.holes().has(square) == b.vents.holes().has(square) }
 }
 
 spec fn carton_of(member: Member, stack: [Frozen<Layer>]) -> Carton {
@@ -207,11 +194,11 @@ fn group_alike(members: [Member], stack: [Frozen<Layer>]) -> List<List<Member>> 
     }
   }
 
-  var groups = Map<Footprint, List<Member>>()
+  var groups = Map<Vents, List<Member>>()
   for at, member in members {
-    invariant every footprint, group in groups {
+    invariant every key, group in groups {
       group.size > 0 and group.all_distinct(done => done) and every done in group {
-        members[..at].has(done) and footprint.is_of(carton_of(done, stack))
+        members[..at].has(done) and key == carton_of(done, stack).vents
       }
     }
 
@@ -219,9 +206,8 @@ fn group_alike(members: [Member], stack: [Frozen<Layer>]) -> List<List<Member>> 
       any _, group in groups { group.has(done) }
     }
 
-    footprint = Footprint.of(stack[member.level].cartons[member.carton])
     prove not members[..at].has(member)
-    groups.get_or_insert(footprint, []).push(member)
+    groups.get_or_insert(stack[member.level].cartons[member.carton].vents, []).push(member)
   }
 
   prove every first, one in groups {
@@ -233,7 +219,7 @@ fn group_alike(members: [Member], stack: [Frozen<Layer>]) -> List<List<Member>> 
       }
     }
   } by {
-    footprints_match(first, second, carton_of(a, stack), carton_of(b, stack))
+    vents.same_holes_are_equal(first, second)
   }
 
   groups.values()

@@ -53,7 +53,7 @@ proof fn open_squares_are_air(
     == air_of(stack[level].cartons[index], stack)
 
   carton = stack[level].cartons[index]
-  holes = carton.vents.keys().filter(vent => is_open(stack, vent))
+  holes = carton.vents.holes().filter(vent => is_open(stack, vent))
   prove every square: Square {
     holes.has(square) == (carton.outline.has(square) and is_open(stack, square))
   }
@@ -89,39 +89,17 @@ proof fn tallies_are_blockages(
   pallet: Pallet,
 ) {
   require are_blockers_of(blockers, stack, pallet), pallet.holds(carton.outline)
-  require are_tallies_of(blockages, carton.vents.keys(), blockers)
+  require are_tallies_of(blockages, carton.vents.holes(), blockers)
   claim are_blockages_of(blockages, carton, stack)
 
   prove every level: Size {
-    every vent in carton.vents.keys() {
+    every vent in carton.vents.holes() {
       (blockers.get(vent) == level) == is_lowest_blocker(stack, level, vent)
     }
   }
 
   prove every level: Size {
-    carton.vents.keys().count(vent => blockers.get(vent) == level)
+    carton.vents.holes().count(vent => blockers.get(vent) == level)
       == blocked_by(level, carton, stack)
   }
-}
-
-spec fn is_in_reading_order(squares: [Square]) -> Bool {
-  every j in 0..squares.size {
-    every i in 0..j { squares[i].is_before(squares[j]) }
-  }
-}
-
-proof fn reading_order_is_unique(a: [Square], b: [Square]) {
-  require is_in_reading_order(a), is_in_reading_order(b)
-  require every square: Square { a.has(square) == b.has(square) }
-  decreases a.size
-  claim a == b
-
-  if a.size > 0 { reading_order_is_unique(a[1..], b[1..]) }
-}
-
-proof fn footprints_match(first: Footprint, second: Footprint, a: Carton, b: Carton) {
-  require first.is_of(a), second.is_of(b)
-  claim (first == second) == are_alike(a, b)
-
-  if are_alike(a, b) { reading_order_is_unique(first.holes, second.holes) }
 }
