@@ -158,6 +158,10 @@ fn poor_members(
     }
   }
 
+  prove if members.size > 0 {
+    members.has(members[0]) and is_poorly_supported(members[0], stack, minimums)
+  }
+
   members
 }
 

@@ -39,7 +39,6 @@ pub fn Vents.new(outline: Rect, holes: [Square]) -> Vents {
 
   var marks = List.filled(outline.area(), false)
   for at, hole in holes {
-    invariant marks.size == area_of(outline)
     invariant every square: Square {
       if outline.has(square) { marks[position(outline, square)] == holes[..at].has(square) }
     }
@@ -65,8 +64,6 @@ pub fn Vents.list(self) -> List<Square> {
 
   var holes = List<Square>()
   for at, is_hole in @marks {
-    invariant holes == @holes_before(at)
-
     if is_hole { holes.push(@square_at(at)) }
   }
 

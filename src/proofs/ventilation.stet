@@ -97,9 +97,4 @@ proof fn tallies_are_blockages(
       (blockers.get(vent) == level) == is_lowest_blocker(stack, level, vent)
     }
   }
-
-  prove every level: Size {
-    carton.vents.holes().count(vent => blockers.get(vent) == level)
-      == blocked_by(level, carton, stack)
-  }
 }

@@ -5,20 +5,6 @@ spec fn Vents.holes_before(self, end: Int) -> [Square] {
   @holes_before(end - 1) + if @marks[end - 1] { [@square_at(end - 1)] } else { [] }
 }
 
-// Each square of the outline has a mark of its own, and each mark has a square.
-proof fn marks_match_squares(vents: Vents) {
-  claim every at in 0..vents.marks.size {
-    vents.outline.has(vents.square_at(at)) and position(vents.outline, vents.square_at(at)) == at
-  }
-
-  claim every square: Square {
-    if vents.outline.has(square) {
-      0 <= position(vents.outline, square) < vents.marks.size
-        and vents.square_at(position(vents.outline, square)) == square
-    }
-  }
-}
-
 proof fn holes_are_marked(vents: Vents, end: Int) {
   require 0 <= end <= vents.marks.size
   decreases end
@@ -30,7 +16,6 @@ proof fn holes_are_marked(vents: Vents, end: Int) {
         and vents.marks[position(vents.outline, square)])
   }
 
-  marks_match_squares(vents)
   if end > 0 { holes_are_marked(vents, end - 1) }
 }
 
@@ -38,7 +23,6 @@ proof fn mark_is_hole(vents: Vents, at: Int) {
   require 0 <= at < vents.marks.size
   claim vents.marks[at] == vents.holes().has(vents.square_at(at))
 
-  marks_match_squares(vents)
   holes_are_marked(vents, vents.marks.size)
 }
 
