@@ -1,10 +1,7 @@
 # Notes
 
 ## Open questions
-- May a carton with nothing at all under it pass, if its minimum support is 0% or its size has none?
-  Those minimums would let it, but rule 4 says that it never passes, and the ticket that allowed them
-  doesn't mention that rule. So the rule stands: such a carton is listed with `needs 1`, and fails the
-  stack for poor support. One square under it is enough.
+None.
 
 ## Rules that must always hold
 1. Every outline that I draw is counted as one carton of a size that I declared, or my plan is refused.
@@ -32,12 +29,15 @@
 - A stack of one layer has no towers. In a taller one, a bottom carton with nothing on it is a tower of
   its own, and fails the stack.
 - Columns on an interlocked base aren't towers. They get a note, which doesn't fail the stack, if any
-  layer above the last one with a bridging carton has two or more cartons.
+  layer above the last one with a bridging carton has two or more cartons. One bridging carton on top
+  counts as a tie.
 - A square with a vent hole gives and takes support like any other.
 - Nothing overhangs the pallet, so a layer can take a quarter turn only on a square one.
 - Percentages in the report are rounded down.
 - A `minimum` line can come before the size that it names. A second one of the same kind for all sizes,
   or for the same size, is a mistake even if it gives the same percentage.
+- A carton whose size has no minimum support needs only one square, as at 0%. With none, it's listed
+  with `needs 1`.
 - The support heading gives no percentage if any `minimum support` line names a size, even one that
   isn't stacked. Under a plain `minimum support 0%`, cartons that hang in the air are headed
   `with too little`, since `with less than 0%` would be false.

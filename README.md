@@ -16,9 +16,11 @@ A stack of more than a million cartons counts as a mistake, and so does one of m
 squares (the pallet's squares times the layers).
 
 Any other code means that there's no verdict. 102 is for running out of memory, unless the system kills
-the program first. That takes huge drawings, or very long names or lists of moves in a very tall stack,
-since the report repeats them for each layer. 141 means that the report's reader went away, as with
-`| head`. 101 means a bug in the program, or that `--help` couldn't be written.
+the program first. That takes a grid far finer than 1200 x 1000, hundreds of megabytes of drawings, or very
+long names or lists of moves in a very tall stack, since the report repeats them for each layer. On a
+1200 x 1000 grid, 48 different layers of ten cartons take about 0.25 GB, and 164 take about 0.7 GB. 141
+means that the report's reader went away, as with `| head`. 101 means a bug in the program, or that
+`--help` couldn't be written.
 
 ## Writing a plan
 
@@ -82,12 +84,13 @@ with one of those words if a layer of that name is drawn, and `stack` can go str
 
 - **Support** is the number of a carton's squares that lie on cartons of the layer just below. Exactly the
   minimum is enough. A carton with nothing under it always has too little, even if its minimum is 0% or it
-  has none.
+  has none, and then one square is enough. Lean and balance aren't judged, only support on the layer just
+  below. So a stack that leans a little further with each layer can pass, even if it would topple.
 - **Bridging** counts the cartons that rest on two or more others. That's what interlocks a stack.
 - **Towers** are the groups that a stack falls into, if you follow what rests on what. Touching side by
   side doesn't tie cartons together.
 - **An air channel** is a patch of squares that have a hole or no carton in every layer. Air only goes
-  straight up.
+  straight up, and bare pallet counts as an open channel.
 - **A carton's air** is the number of its own hole squares that lie in an open channel, out of all its
   squares. A bare gap beside it gives it nothing. Exactly the minimum is enough.
 
@@ -116,6 +119,8 @@ left square. `--detail` draws each layer as it's stacked.
 
 These rules are proved for every run that finishes:
 
+- **Comments.** What's cut from a line as its comment always begins with a `#` that starts the line or
+  follows white space.
 - **Drawings.** An accepted drawing shows exactly the cartons and holes that were read from it, so no mark
   is ignored or made up. Each carton has a declared size. A correct drawing with a carton in it is never
   refused, and gives just the outlines that were drawn.
@@ -152,9 +157,10 @@ The proofs take the claims of Stet's own libraries as given. No rule depends on 
 These jobs are only tested:
 
 - **Reading the plan's text.** The rules above are about the plan as it was read, so a misread plan could
-  still get the wrong verdict. Reading covers comments, names, numbers, `minimum` lines, where each drawing
-  starts and ends, which words name which move, and stacking every entry and repeat in order. It also
-  covers accepting a correct plan as a whole, and saying where a mistake is.
+  still get the wrong verdict. Reading covers finding comments and skipping lines that hold nothing else,
+  names, numbers, `minimum` lines, where each drawing starts and ends, which words name which move, the
+  indent after a repeat, and stacking every entry and repeat in order. It also covers accepting a correct
+  plan as a whole, and saying where a mistake is, such as a misplaced line.
 - **Printing what was found.** Of the report's text, only `Result: PASS` is proved. Its lists, counts,
   percentages, `needs` figures, notes and drawings aren't, and nor are the faults named after `FAIL`.
 - **Reading the options and the file.** `--help` exits with 0 and checks nothing, even if a plan is named.
@@ -162,4 +168,5 @@ These jobs are only tested:
 
 The tests compare whole reports with those of a separate, plain model on thousands of generated plans.
 Damaged plans have to be checked or refused with no crash. The built program is also run on the tallest
-stacks that are allowed, on a 1 mm grid and on a tiny one.
+stacks that are allowed, on a 1 mm grid and on a tiny one, and on many different drawings on a 1 mm grid.
+Smaller plans of that kind have to fit in 16 bytes for each square that's stacked.

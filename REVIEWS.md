@@ -1,5 +1,8 @@
 # Reviews
 
+The owner has decided all eight cases below. Cases 1, 5, 7 and 8 are mended. The others, and the question
+about a carton with nothing under it, stay as they are. README.md and NOTES.md have today's rules.
+
 ## 2027-01-07, after "Set the minimum support for each size"
 
 **No bug found.**
