@@ -16,10 +16,10 @@ A stack of more than a million cartons counts as a mistake, and so does one of m
 squares (the pallet's squares times the layers).
 
 Any other code means that there's no verdict. 102 is for running out of memory, unless the system kills
-the program first. That takes a grid far finer than 1200 x 1000, hundreds of megabytes of drawings, or very
-long names or lists of moves in a very tall stack, since the report repeats them for each layer. On a
-1200 x 1000 grid, 48 different layers of ten cartons take about 0.25 GB, and 164 take about 0.7 GB. 141
-means that the report's reader went away, as with `| head`. 101 means a bug in the program, or that
+the program first. That takes huge drawings, tens of millions of places where one carton rests on another,
+or very long names or lists of moves in a very tall stack, since the report repeats them for each layer.
+On a 1200 x 1000 grid, 48 different layers of ten cartons take about 0.25 GB, and 164 take about 0.7 GB.
+141 means that the report's reader went away, as with `| head`. 101 means a bug in the program, or that
 `--help` couldn't be written.
 
 ## Writing a plan
