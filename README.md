@@ -88,14 +88,15 @@ with one of those words if a layer of that name is drawn, and `stack` can go str
   below. So a stack that leans a little further with each layer can pass, even if it would topple.
 - **Bridging** counts the cartons that rest on two or more others. That's what interlocks a stack.
 - **Towers** are the groups that a stack falls into, if you follow what rests on what. Touching side by
-  side doesn't tie cartons together.
+  side doesn't tie cartons together. Columns on an interlocked base aren't towers. They get a note that
+  the top isn't tied, which doesn't fail the stack.
 - **An air channel** is a patch of squares that have a hole or no carton in every layer. Air only goes
   straight up, and bare pallet counts as an open channel.
 - **A carton's air** is the number of its own hole squares that lie in an open channel, out of all its
   squares. A bare gap beside it gives it nothing. Exactly the minimum is enough.
 
-If any `minimum support` line names a size, the support heading gives no percentage, and `needs` goes by
-each carton's own size:
+If any `minimum support` line names a size, even one that isn't stacked, the support heading gives no
+percentage, and `needs` goes by each carton's own size:
 
     Support: 1 carton with too little
       layer 2, tray at row 3, column 3: 9 of 12 squares (75%), needs 11
