@@ -37,3 +37,9 @@ pub fn layer_called(name: Str) -> Text {
   (_, some(rest)) = interlocked.cut_text("layer A\n") else panic("the example draws a layer A")
   "layer {name}\n{rest.cut_text("\n\n").0}\n"
 }
+
+// Two trays on an oblong pallet. The drawing is on lines 6 to 9, and the list starts on line 12.
+pub fn two_trays(list: Str, last_rows: Str = "  +--+.\n  +oo+.") -> Text {
+  "pallet 5 x 4\nminimum support 75%\ncarton tray 4 x 2\n\n"
+    + "layer A\n  +oo+.\n  +--+.\n{last_rows}\n\nstack\n  {list}\n"
+}

@@ -1,6 +1,6 @@
 // Plans that try the comments, and the other things that don't change what a plan says.
-import server/scenarios
-import ./helpers { declarations, expect_refusal, expect_report, layer_called }
+import server/scenarios { CommandResult, run_command, write_file }
+import ./helpers { declarations, expect_refusal, expect_report, layer_called, with_tool }
 
 test "a # in a name is refused, and doesn't drop the rest of the list" with scenarios {
   expect_refusal(
@@ -52,4 +52,50 @@ test "comments, free indents and a layer called carton are no mistakes" with sce
 
     """
   expect_report(plan, "", 0, expected)
+}
+
+test "a Windows file is read, and its single layer has no towers" with scenarios {
+  plan = """
+    pallet 6 x 2
+    carton half 3 x 2
+    carton spare 2 x 2
+
+    layer A
+      +o++-+
+      # a comment doesn't end a drawing
+      +-++o+
+
+    minimum support 100%
+    stack
+      A
+
+    """
+  expected = """
+    Cartons: 2 in 1 layer
+      half   3 x 2  2
+      spare  2 x 2  0
+
+    Layers, from the bottom up:
+      Layer  Pattern  Cartons  Least support  Bridging
+          1  A              2           100%         0
+
+    Support: every carton has at least 100%
+
+    Towers: none
+
+    Air channels: 2 open from bottom to top
+      row 1, column 2: 1 square through vent holes
+      row 2, column 5: 1 square through vent holes
+
+    Air from above (o open, x blocked higher up, # blocked by the bottom layer):
+      #o####
+      ####o#
+
+    Result: PASS
+
+    """
+  with_tool(() => {
+    write_file("windows.plan", "\u{feff}" + plan.replace("\n", "\r\n"))
+    expect run_command("windows.plan") == CommandResult { exit_code: 0, stdout: expected }
+  })
 }

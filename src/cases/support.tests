@@ -177,3 +177,58 @@ test "a mistake in a minimum support exits with 2, and so does having none" with
   )
   expect_refusal(trays_and_a_half(minimums), message)
 }
+
+test "a carton that hangs in the air fails at 0%, though the layer above ties it in"
+    with scenarios {
+  plan = """
+    pallet 5 x 2
+    minimum support 0%
+    carton small 2 x 2
+    carton half 3 x 2
+
+    layer one
+      ++...
+      ++...
+
+    layer two
+      ++++.
+      ++++.
+
+    layer tie
+      .+-+.
+      .+-+.
+
+    stack
+      one, two, tie
+
+    """
+  expected = """
+    Cartons: 4 in 3 layers
+      small  2 x 2  3
+      half   3 x 2  1
+
+    Layers, from the bottom up:
+      Layer  Pattern  Cartons  Least support  Bridging
+          1  one            1           100%         0
+          2  two            2             0%         0
+          3  tie            1           100%         1
+
+    Support: 1 carton with too little
+      layer 2, small at row 1, column 3: 0 of 4 squares (0%), needs 1
+
+    Towers: none
+
+    Air channels: 1 open from bottom to top
+      rows 1-2, column 5: 2 squares over bare pallet
+      layer 2 blocks 4 squares open below it
+      note: no air reaches 4 cartons
+
+    Air from above (o open, x blocked higher up, # blocked by the bottom layer):
+      ##xxo
+      ##xxo
+
+    Result: FAIL (poor support)
+
+    """
+  expect_report(plan, "", 1, expected)
+}
