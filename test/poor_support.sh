@@ -2,9 +2,9 @@
 # Runs the built program on the tallest stack that's allowed, with every carton but the bottom one
 # under its own size's minimum support.
 set -eu
+. "$(dirname "$0")/helpers.sh"
 
-code=0
-"$PROGRAM" > out <<PLAN || code=$?
+expect_exit 1 "$PROGRAM" <<PLAN
 pallet 5 x 5
 minimum support 50%
 minimum support 90% for C
@@ -21,7 +21,6 @@ stack
   repeat 500000: A, A turned 180
 PLAN
 
-[ "$code" = 1 ]
 grep -qx 'Support: 999999 cartons with too little' out
 [ "$(grep -c '9 of 16 squares (56%), needs 15$' out)" = 999999 ]
 grep -qx 'Result: FAIL (poor support)' out
