@@ -433,7 +433,7 @@ fn compare_with_model(seed: u64) -> Text {
 
 test "the report matches the model's" (seed: u64) { _ = compare_with_model(seed) }
 
-test "it matches for every combination of the four faults" {
+test "the report matches the model's for every combination of the four faults" {
   outcomes = Set.of(List.filled_by(2000, seed => compare_with_model(u64(seed))))
   expect outcomes.size == 16
 }

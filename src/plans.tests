@@ -14,11 +14,13 @@ const plan = """
     A
   """
 
-// Says why the plan above is refused after one edit.
-fn refusal(part: Str, replacement: Str) -> Text {
-  _ = parse(plan.replace(part, replacement)) catch e { return e.describe() }
+fn refusal_of(text: Str) -> Text {
+  _ = parse(text) catch e { return e.describe() }
   "accepted"
 }
+
+// Says why the plan above is refused after one edit.
+fn refusal(part: Str, replacement: Str) -> Text { refusal_of(plan.replace(part, replacement)) }
 
 test "a plan gives its pallet, its minimum, its sizes and its stack" {
   parsed = parse(plan + "\n\nA")
@@ -49,7 +51,7 @@ test "wherever a # is, it drops text only at the start of a line or after white 
     if before.is_blank() { _ = lines.remove(at) } else { lines[at] = before }
     expect commented == read_or_none(lines)
   } else {
-    expect refusal(plan, lines.join("\n"))
+    expect refusal_of(lines.join("\n"))
       == "line {at + 1}: `#` starts a comment, and a comment needs a space before it"
   }
 }
@@ -67,7 +69,7 @@ test "wherever two lines are split in another way, the plan is refused there" {
   if lines[at - 1].is_empty() or lines[at].is_empty() { return }
 
   text = lines[..at].join("\n") + comment + line_break + lines[at..].join("\n")
-  expect refusal(plan, text) == "line {at}: a line has to end with LF or CR LF"
+  expect refusal_of(text) == "line {at}: a line has to end with LF or CR LF"
 }
 
 test "a mistake in a drawing is placed by its line and column in the file" {
@@ -154,76 +156,67 @@ test "nothing may be declared twice" {
     == "line 4: a drawing couldn't tell long from small, which is the same size"
 }
 
-fn minimum_air_of(lines: Str) -> Minimums { parse("{lines}\n{plan}").minimum_air }
+// Returns the plan with these as its only minimums of that kind, and the number of the first one's
+// line. They're tried ahead of the sizes, and after the drawing.
+fn with_minimums(kind: MinimumKind, amounts: List<Text>) -> (Text, Int) {
+  without = if kind is :support { plan.replace("minimum support 75%", "") } else { plan[..] }
+  lines = amounts.map(amount => "minimum {kind.name} {amount}\n").join("")
+  (next, line_number) = each(("carton small", 3), ("stack", 9))
+  (without.replace(next, lines + next), line_number)
+}
 
-test "a minimum air is for all sizes or for one, which can be declared later" {
-  expect minimum_air_of("").is_empty()
-  expect minimum_air_of("minimum air 0%") == Minimums { for_all: 0 }
-  expect not minimum_air_of(each("minimum air 0%", "minimum air 0% for long")).is_empty()
-  expect minimum_air_of("minimum air 100% for long\nminimum air 5%\nminimum air 1% for small")
+fn minimums_of(kind: MinimumKind, amounts: List<Text>) -> Minimums {
+  parsed = parse(with_minimums(kind, amounts).0)
+  if kind is :support { parsed.minimum_support } else { parsed.minimum_air }
+}
+
+test "a minimum is for all sizes or for one, which can be declared later" {
+  kind = each(MinimumKind.all)
+  expect minimums_of(kind, ["0%"]) == Minimums { for_all: 0 }
+  expect minimums_of(kind, ["0% for long"]) == Minimums { by_size: Map.of_pairs([("long", 0)]) }
+  expect minimums_of(kind, ["100% for long", "5%", "1% for small"])
     == Minimums { for_all: 5, by_size: Map.of_pairs([("long", 100), ("small", 1)]) }
 }
 
-test "a malformed minimum air is refused" {
-  bad_amount = each("", "5", "%", "5 %", "-1%", "101%", "7.5%", "9223372036854775808%")
-  expect refusal("stack", "minimum air {bad_amount}\nstack")
-    .starts_with("line 9: expected a whole percentage from 0 to 100")
-  bad_size = each("for", "long", "of long", "for long small")
-  expect refusal("stack", "minimum air 5% {bad_size}\nstack")
-    .starts_with("line 9: expected a whole percentage from 0 to 100")
+test "a plan has no minimum air until a line gives one, even of 0%" {
+  expect minimums_of(:air, []).is_empty()
+  expect not minimums_of(:air, [each("0%", "0% for long")]).is_empty()
+}
+
+fn expect_malformed(amount: Str) {
+  (kind, example) = each((MinimumKind.support, "support 75%"), (MinimumKind.air, "air 5%"))
+  (text, line) = with_minimums(kind, [amount])
+  expect refusal_of(text)
+    == "line {line}: expected a whole percentage from 0 to 100, as in `minimum {example}` or "
+      + "`minimum {example} for A`"
+}
+
+test "a minimum with a malformed percentage is refused" {
+  percentage = each("", "5", "%", "5 %", "-1%", "101%", "7.5%", "9223372036854775808%")
+  expect_malformed(percentage + each("", " for long"))
+}
+
+test "a minimum with anything but `for NAME` after its percentage is refused" {
+  expect_malformed("5% {each("for", "long", "of long", "for long small")}")
+}
+
+test "a minimum of an unknown kind is refused" {
   expect refusal("stack", "minimum Air 5%\nstack")
     .starts_with("line 9: expected a whole percentage of support or air")
 }
 
-test "a minimum air has to name a declared size" {
+test "the first minimum that names an undeclared size is refused" {
   name = each("E15D", "Long", "A", "small,long")
-  expect refusal("carton small", "minimum air 5% for {name}\ncarton small")
-    == "line 3: no carton called {name} is declared"
+  (kind, other) = each((MinimumKind.support, "air"), (MinimumKind.air, "support"))
+  later_line = each("", "\nminimum {other} 5% for {name}")
+  (text, line) = with_minimums(kind, ["5% for {name}{later_line}"])
+  expect refusal_of(text) == "line {line}: no carton called {name} is declared"
 }
 
-test "a second minimum air for all sizes or for one is refused, even if it's the same" {
-  both = "minimum air 0%\nminimum air 0% for long"
-  amount = each("0%", "6%")
-  expect refusal("stack", "{both}\nminimum air {amount}\nstack")
-    == "line 11: the minimum air is declared twice"
-  expect refusal("stack", "{both}\nminimum air {amount} for long\nstack")
-    == "line 11: the minimum air for long is declared twice"
-}
-
-fn minimum_support_of(lines: Str) -> Minimums {
-  parse(plan.replace("minimum support 75%", lines)).minimum_support
-}
-
-test "a minimum support is for all sizes or for one, and either form will do" {
-  expect minimum_support_of("minimum support 0%") == Minimums { for_all: 0 }
-  expect minimum_support_of("minimum support 0% for long")
-    == Minimums { by_size: Map.of_pairs([("long", 0)]) }
-  expect minimum_support_of("minimum support 100% for long\nminimum support 5%")
-    == Minimums { for_all: 5, by_size: Map.of_pairs([("long", 100)]) }
-}
-
-test "a malformed minimum support is refused" {
-  bad_amount = each("", "5", "%", "5 %", "-1%", "101%", "7.5%", "9223372036854775808%")
-  expect refusal("75%", bad_amount + each("", " for long"))
-    == "line 2: expected a whole percentage from 0 to 100, as in `minimum support 75%` or "
-      + "`minimum support 75% for A`"
-  expect refusal("75%", "75% {each("for", "long", "of long", "for long small")}")
-    .starts_with("line 2: expected a whole percentage from 0 to 100")
-}
-
-test "a minimum support has to name a declared size" {
-  name = each("E15D", "Long", "A", "small,long")
-  expect refusal("75%", "75% for {name}\nminimum air 5% for {name}")
-    == "line 2: no carton called {name} is declared"
-}
-
-test "a second minimum support for all sizes or for one is refused, even if it's the same" {
-  both = "0%\nminimum support 0% for long"
-  amount = each("0%", "6%")
-  expect refusal("75%", "{both}\nminimum support {amount}")
-    == "line 4: the minimum support is declared twice"
-  expect refusal("75%", "{both}\nminimum support {amount} for long")
-    == "line 4: the minimum support for long is declared twice"
+test "a second minimum for all sizes or for one is refused, even if it's the same" {
+  (kind, size) = (each(MinimumKind.all), each("", " for long"))
+  (text, line) = with_minimums(kind, ["0%", "0% for long", each("0%", "6%") + size])
+  expect refusal_of(text) == "line {line + 2}: the minimum {kind.name}{size} is declared twice"
 }
 
 test "support lines and air lines don't affect each other" {
@@ -278,7 +271,7 @@ test "the first misplaced line is named, wherever it is and whatever else the pl
   lines.insert(at, misplaced)
   lines.push(each("", "minimum support 1%"))
   reason = if is_in_list { comes_before_stack } else { "a drawing ends at a blank line" }
-  expect refusal(plan, lines.join("\n")).starts_with("line {at + 1}: {reason}")
+  expect refusal_of(lines.join("\n")).starts_with("line {at + 1}: {reason}")
 }
 
 test "a line of the list can start with a keyword exactly when a layer of that name is drawn" {
@@ -286,7 +279,7 @@ test "a line of the list can start with a keyword exactly when a layer of that n
   (drawn, listed) = (keywords[each(0..4)], keywords[each(0..4)])
   text = plan.replace("layer A", "layer {drawn}").replace("  A", listed + each("", " turned 180"))
   expected = if listed == drawn { "accepted" } else { "line 10: {comes_before_stack}" }
-  expect refusal(plan, text) == expected
+  expect refusal_of(text) == expected
 }
 
 test "only a whole first word makes a line misplaced" {
@@ -320,7 +313,7 @@ test "a list is refused exactly where the indent changes after a repeat" {
   for at, (indent, line) in listed {
     text.add("{indent}{line.text}\n")
     if at > 0 and listed[at - 1].1.is_repeat and indent != listed[at - 1].0 {
-      expect refusal(plan, text + "A\n")
+      expect refusal_of(text + "A\n")
         .starts_with("line {text.lines().size}: a repeat covers only its own line")
       return
     }
@@ -386,13 +379,13 @@ fn plan_of_side(side: Int, list: Str) -> Text {
 }
 
 test "a mistyped repeat on a fine grid is refused" {
-  expect refusal(plan, plan_of_side(100, "repeat 1000000: A"))
+  expect refusal_of(plan_of_side(100, "repeat 1000000: A"))
     == "line 107: the stack's layers have more than 200000000 squares, which is too many to check"
 }
 
 test "exactly 200 million squares are allowed, counted over the whole list" {
   expect parse(plan_of_side(100, "A, A\nrepeat 9999: A, A")).stack.size == 20_000
-  expect refusal(plan, plan_of_side(100, "A, A, A\nrepeat 9999: A, A"))
+  expect refusal_of(plan_of_side(100, "A, A, A\nrepeat 9999: A, A"))
     .starts_with("line 108: the stack's layers have more than")
 }
 
@@ -407,7 +400,9 @@ test "a list that's written out in full doesn't use up the memory" {
   expect height_of("A\nA turned 180\n".repeat(200)) == 400
 }
 
-test "nor does any other list, however its moves are spelled and its lines are split" (seed: u64) {
+test "no list uses up the memory, however its moves are spelled and its lines are split" (
+  seed: u64,
+) {
   var rng = random.new(seed), list = "A"
   for _ in 1..300 {
     list.add(if rng.below(2) == 0 { ", A" } else { "\nA" })

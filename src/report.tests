@@ -174,7 +174,7 @@ test "any minimum air shows every carton's air, in place of the note" {
 // One carton with a sixth of its squares in an open channel.
 fn sixth_passes(air_lines: Str) -> Bool { examined([["+o+", "+-+"]], air_lines).passes() }
 
-test "a size's own minimum replaces the one for all sizes, up or down" {
+test "a size's own minimum air replaces the one for all sizes, up or down" {
   expect sixth_passes("minimum air 16%") and not sixth_passes("minimum air 17%")
   expect sixth_passes("minimum air 17%\nminimum air 16% for long")
   expect sixth_passes("minimum air 0% for long\nminimum air 100%")
