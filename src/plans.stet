@@ -4,6 +4,8 @@ import ./grid { Length, Pallet }
 import ./layers { CartonSize, Layer, Side, find_size }
 import ./minimums { Minimums, Percent }
 import ./moves { Move, Patterns }
+import ./plans/lines { Line, PlanError, split_lines }
+import ./plans/misplaced
 
 // No real pallet comes near these. They stop a mistyped repeat from using up the machine's memory,
 // or from running for hours.
@@ -19,64 +21,6 @@ pub data Plan {
   minimum_air: Minimums,
   sizes: List<CartonSize>,
   stack: List<Level>,  // from the bottom up
-}
-
-pub data PlanError { line: Int? = none, column: Int? = none, message: Text }
-
-pub fn PlanError.describe(self) -> Text {
-  line = @line else return @message
-  column = @column else return "line {line}: {@message}"
-  "line {line}, column {column}: {@message}"
-}
-
-// `text` has no comment, and no space at either end. `indent` is the space that came before it.
-data Line { number: Int, indent: Text, text: Text }
-
-fn Line.error(self, message: Str) -> PlanError { PlanError { line: @number, message } }
-
-// The words that begin a declaration or a drawing.
-type Keyword = pallet | minimum | carton | layer
-
-fn Line.keyword(self) -> Keyword? { Keyword.from_name(try @text.words().first()) }
-
-// An editor may start a new line at any of these, though `lines` doesn't.
-fn is_line_break(c: Char) -> Bool {
-  c is '\r' | '\u{b}' | '\u{c}' | '\u{85}' | '\u{2028}' | '\u{2029}'
-}
-
-// Returns what's left of a line once its comment is dropped.
-fn without_comment(whole: Str, line_number: Int) -> Str {
-  // Nothing is dropped, unless it begins with a `#` that starts the line or follows white space.
-  claim if succeeds {
-    whole.starts_with(result)
-      and (result.size == whole.size or whole[result.size] == '#')
-      and (result.size == whole.size or result.char_list().last_items(1).all(c => c.is_space()))
-  }
-
-  (content, some(_)) = whole.cut('#') else return whole
-  if content.char_list().last() is some(before) and not before.is_space() {
-    message = "`#` starts a comment, and a comment needs a space before it"
-    fail PlanError { line: line_number, message }
-  }
-
-  content
-}
-
-// Blank lines are kept, since they end drawings. Lines that only hold a comment aren't.
-fn split_lines(text: Str) -> List<Line> {
-  var lines = List<Line>()
-  for index, whole in text.trim_prefix("\u{feff}").lines() {
-    if whole.trim().chars.any(is_line_break) {
-      fail PlanError { line: index + 1, message: "a line has to end with LF or CR LF" }
-    }
-
-    content = without_comment(whole, index + 1)
-    if content.is_blank() and content.size < whole.size { continue }
-    indent = content[..content.size - content.trim_start().size]
-    lines.push(Line { number: index + 1, indent, text: content.trim() })
-  }
-
-  lines
 }
 
 // Commas and colons belong to the stacking list, and names are printed in the report.
@@ -222,20 +166,8 @@ fn Declarations.add_drawing(edit self, heading: Line, rows: [Line]) {
   [_, word] = heading.text.words().list() else fail heading.error("expected `layer NAME`")
   name = parse_name(heading, word)
   if @drawings.has(name) { fail heading.error("layer {name} is drawn twice") }
-  if rows.first_where(row => row.keyword() is not none) is some(misplaced) {
-    fail misplaced.error("a drawing ends at a blank line, so put one before this line")
-  }
-
+  misplaced.refuse_in_drawing(rows)
   @drawings[name] = Drawing { heading, rows }
-}
-
-// A layer can have a keyword as its name, and then a line of the list can begin with it.
-fn Declarations.check_none_in_list(self, list: [Line]) {
-  for line in list {
-    if line.keyword() is some(keyword) and not @drawings.has(keyword.name) {
-      fail line.error("declarations and drawings come before `stack`")
-    }
-  }
 }
 
 // This has to wait for all the declarations, since a size can be declared after its minimum.
@@ -435,9 +367,10 @@ pub fn parse(text: Str) -> Plan {
   lines = split_lines(text)
   heading = lines.find_where(line => line.text == "stack")
   declared = parse_declarations(lines[..heading else lines.size])
+  if heading is some(at) {
+    misplaced.refuse_in_list(lines[at + 1..], name => declared.drawings.has(name))
+  }
 
-  // A misplaced line comes first, since it may be the very thing that would seem to be missing.
-  if heading is some(at) { declared.check_none_in_list(lines[at + 1..]) }
   declared.check_named_sizes()
   pallet = declared.pallet else fail missing("pallet 12 x 10")
   minimum_support = declared.minimum_support

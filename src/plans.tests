@@ -1,26 +1,6 @@
 import random
 import tasks
-
-const plan = """
-  pallet 4 x 2
-  minimum support 75%
-  carton small 2 x 2
-  carton long 4 x 2
-  layer A
-    ++..
-    ++..
-
-  stack
-    A
-  """
-
-fn refusal_of(text: Str) -> Text {
-  _ = parse(text) catch e { return e.describe() }
-  "accepted"
-}
-
-// Says why the plan above is refused after one edit.
-fn refusal(part: Str, replacement: Str) -> Text { refusal_of(plan.replace(part, replacement)) }
+import ./plans/helpers { plan, refusal, refusal_of }
 
 test "a plan gives its pallet, its minimum, its sizes and its stack" {
   parsed = parse(plan + "\n\nA")
@@ -28,48 +8,6 @@ test "a plan gives its pallet, its minimum, its sizes and its stack" {
   expect parsed.minimum_support == Minimums { for_all: 75 }
   expect parsed.sizes.map(size => size.name) == ["small", "long"]
   expect parsed.stack.map(level => (level.label, level.layer.cartons.size)) == [("A", 1), ("A", 1)]
-}
-
-test "comments, Windows line endings and a byte order mark change nothing" {
-  expect parse("\u{feff}" + plan.replace("\n", "\r\n")) == parse(plan)
-  expect parse(plan.replace("++..\n", "++..  # a row\n# a comment\n")) == parse(plan)
-}
-
-fn read_or_none(lines: [Text]) -> Plan? {
-  parse(lines.join("\n")) catch _ { none }
-}
-
-test "wherever a # is, it drops text only at the start of a line or after white space" {
-  var lines = (plan + "\nrepeat 2: A, A turned 180").lines().map(line => "{line}")
-  at = each(0..lines.size)
-  column = each(0..=lines[at].size)
-  before = lines[at][..column] + each("", " ", "\t", "\u{a0}", "\u{3000}", "à", "\u{200b}")
-  after = lines[at][column..] + each("", "#1", " # more")
-  lines[at] = "{before}#{after}"
-  if before.is_empty() or [" ", "\t", "\u{a0}", "\u{3000}"].any(space => before.ends_with(space)) {
-    commented = read_or_none(lines)
-    if before.is_blank() { _ = lines.remove(at) } else { lines[at] = before }
-    expect commented == read_or_none(lines)
-  } else {
-    expect refusal_of(lines.join("\n"))
-      == "line {at + 1}: `#` starts a comment, and a comment needs a space before it"
-  }
-}
-
-test "a comment that ends in a lone CR doesn't swallow the next layer" {
-  expect refusal("  A", "A  # the base\rA turned 180").starts_with("line 10: a line has to end")
-}
-
-// These are all of the other characters at which Unicode starts a new line.
-test "wherever two lines are split in another way, the plan is refused there" {
-  line_break = each("\r", "\u{b}", "\u{c}", "\u{85}", "\u{2028}", "\u{2029}")
-  comment = each("", "  # a comment")
-  lines = (plan + "\nA\n# a comment\nA").lines()
-  at = each(1..lines.size)
-  if lines[at - 1].is_empty() or lines[at].is_empty() { return }
-
-  text = lines[..at].join("\n") + comment + line_break + lines[at..].join("\n")
-  expect refusal_of(text) == "line {at}: a line has to end with LF or CR LF"
 }
 
 test "a mistake in a drawing is placed by its line and column in the file" {
@@ -237,57 +175,6 @@ test "a missing or unknown part is named" {
     == "line 4: a name can't have a comma, a colon or a control character"
 }
 
-const comes_before_stack = "declarations and drawings come before `stack`"
-
-const two_drawings: List<Text> = [
-  "pallet 4 x 2",
-  "minimum support 75% for small",
-  "carton small 2 x 2",
-  "layer A",
-  "  ++..",
-  "  ++..",
-  "",
-  "layer B",
-  "  ..++",
-  "  ..++",
-  "stack",
-  "  repeat 2: A",
-  "  B",
-  "",
-]
-
-test "the first misplaced line is named, wherever it is and whatever else the plan lacks" {
-  // Turning lines into comments leaves something missing, undeclared, not drawn or too shallow.
-  (from, to) = each((0, 0), (0, 1), (1, 2), (2, 3), (0, 3), (5, 6), (7, 10), (11, 13), (10, 14))
-  var lines = copy two_drawings
-  for left_out in from..to { lines[left_out] = "#" }
-
-  at = each(4, 5, 6, 8, 9, 10, 11, 12, 13, 14)
-  is_in_list = at > 10
-  heading = if is_in_list { 10 } else if at > 7 { 7 } else { 3 }
-  if lines[heading] == "#" { return }
-
-  misplaced = each("pallet 4 x 2", "  minimum air 5%", "\tcarton\tsmall 2 x 2", "layer B", "layer")
-  lines.insert(at, misplaced)
-  lines.push(each("", "minimum support 1%"))
-  reason = if is_in_list { comes_before_stack } else { "a drawing ends at a blank line" }
-  expect refusal_of(lines.join("\n")).starts_with("line {at + 1}: {reason}")
-}
-
-test "a line of the list can start with a keyword exactly when a layer of that name is drawn" {
-  keywords = ["pallet", "minimum", "carton", "layer"]
-  (drawn, listed) = (keywords[each(0..4)], keywords[each(0..4)])
-  text = plan.replace("layer A", "layer {drawn}").replace("  A", listed + each("", " turned 180"))
-  expected = if listed == drawn { "accepted" } else { "line 10: {comes_before_stack}" }
-  expect refusal_of(text) == expected
-}
-
-test "only a whole first word makes a line misplaced" {
-  name = each("layers", "Carton", "pallet-2")
-  expect refusal("  A", name) == "line 10: no layer called {name} is drawn"
-  expect refusal("  A", "A, carton") == "line 10: no layer called carton is drawn"
-}
-
 fn stack_of(list: Str) -> List<Level> { parse(plan.replace("stack\n  A", "stack\n{list}")).stack }
 
 test "layers repeat in the order that they're listed" {
@@ -336,7 +223,6 @@ test "moves are made in the order that they're written" {
 test "a repeat has just that word and one count" {
   expect refusal("  A", each("layers 2: A", "repeat 2 3: A"))
     == "line 10: expected a count of 1 or more, as in `repeat 3: A, B`"
-  expect refusal("  A", "layer 2: A") == "line 10: {comes_before_stack}"
 }
 
 test "a mistake in the stacking list is refused" {
