@@ -146,3 +146,6 @@ pub fn Layer.add(edit self, take carton: Carton) {
 
   @cartons.push(carton)
 }
+
+// One layer of the stack. Those that repeat share their Layer.
+pub data Level { label: Text, layer: Frozen<Layer> }
