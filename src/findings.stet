@@ -2,10 +2,11 @@
 import ./air { Air, are_blockers_of, are_channels_of, is_open }
 import ./grid { Pallet, Square, area_of }
 import ./layers { Carton, Layer }
+import ./members { Member }
 import ./minimums { Minimums }
 import ./plans { Plan }
-import ./support { Support, covered_under, has_contacts_of, has_counts_of }
-import ./towers { Member, Tower, are_towers_of, holds_together }
+import ./support { Support, are_poor_members_of, has_contacts_of, has_counts_of, is_well_supported }
+import ./towers { Tower, are_towers_of, holds_together }
 import ./ventilation { Shortfall, are_shortfalls_of, has_air_of, has_too_little }
 
 pub data Findings {
@@ -19,31 +20,6 @@ pub data Findings {
 }
 
 spec fn layers_of(plan: Plan) -> [Frozen<Layer>] { plan.stack.map(level => level.layer) }
-
-// A carton needs its size's minimum, and whatever that is, something under it.
-spec fn lacks_support(carton: Carton, below: Layer, minimums: Minimums) -> Bool {
-  squares = covered_under(carton.outline, below)
-  squares <= 0 or minimums.is_missed(carton, squares)
-}
-
-spec fn is_poorly_supported(member: Member, stack: [Frozen<Layer>], minimums: Minimums) -> Bool {
-  member.is_in(stack)
-    and member.level > 0
-    and lacks_support(stack[member.level].cartons[member.carton], stack[member.level - 1], minimums)
-}
-
-// Each poorly supported carton is listed once, and no other is.
-spec fn are_poor_members_of(members: [Member], stack: [Frozen<Layer>], minimums: Minimums) -> Bool {
-  members.all_distinct(member => member) and every member: Member {
-    members.has(member) == is_poorly_supported(member, stack, minimums)
-  }
-}
-
-spec fn is_well_supported(stack: [Frozen<Layer>], minimums: Minimums) -> Bool {
-  every level in 1..stack.size {
-    every carton in stack[level].cartons { not lacks_support(carton, stack[level - 1], minimums) }
-  }
-}
 
 spec fn is_tied(stack: [Frozen<Layer>]) -> Bool { stack.size == 1 or holds_together(stack) }
 
@@ -65,14 +41,6 @@ pub spec fn is_sound(plan: Plan) -> Bool {
     and is_well_aired(stack, plan.minimum_air)
 }
 
-spec fn nothing_hangs_in_the_air(stack: [Frozen<Layer>]) -> Bool {
-  every level in 1..stack.size {
-    every carton in stack[level].cartons {
-      any below in stack[level - 1].cartons { carton.outline.overlaps(below.outline) }
-    }
-  }
-}
-
 // Wherever the plan asks for any air at all, the carton has a hole that air goes right through.
 spec fn nothing_is_sealed_in(stack: [Frozen<Layer>], minimums: Minimums) -> Bool {
   every layer in stack {
@@ -82,21 +50,6 @@ spec fn nothing_is_sealed_in(stack: [Frozen<Layer>], minimums: Minimums) -> Bool
         any vent in carton.vents.holes() { is_open(stack, vent) }
       }
     }
-  }
-}
-
-proof fn support_leaves_nothing_hanging(stack: [Frozen<Layer>], minimums: Minimums) {
-  claim if is_well_supported(stack, minimums) { nothing_hangs_in_the_air(stack) }
-
-  prove every level in 1..stack.size {
-    every carton in stack[level].cartons {
-      if covered_under(carton.outline, stack[level - 1]) > 0 {
-        any below in stack[level - 1].cartons { carton.outline.overlaps(below.outline) }
-      }
-    }
-  } by {
-    // A covered square has to lie on some carton.
-    support.what_is_supported_rests_on_a_carton(carton.outline, stack[level - 1])
   }
 }
 
@@ -125,46 +78,6 @@ proof fn shortfalls_decide_air(
   }
 }
 
-// Lists the poorly supported cartons, from the bottom up.
-fn poor_members(
-  stack: [Frozen<Layer>],
-  supports: [List<Support>],
-  minimums: Minimums,
-) -> List<Member> {
-  proved require has_counts_of(supports, stack)
-  claim are_poor_members_of(result, stack, minimums)
-  claim (result.size == 0) == is_well_supported(stack, minimums)
-
-  var members = List<Member>()
-  for level, layer in stack {
-    for index, carton in layer.cartons {
-      invariant members.all_distinct(member => member)
-      invariant every member: Member {
-        members.has(member)
-          == ((member.level < level or (member.level == level and member.carton < index))
-            and is_poorly_supported(member, stack, minimums))
-      }
-
-      if supports[level][index].is_poor(minimums.percent_for(carton)) {
-        members.push(Member { level, carton: index })
-      }
-    }
-  }
-
-  prove every level, layer in stack {
-    every index, carton in layer.cartons {
-      (level > 0 and lacks_support(carton, stack[level - 1], minimums))
-        == members.has(Member { level, carton: index })
-    }
-  }
-
-  prove if members.size > 0 {
-    members.has(members[0]) and is_poorly_supported(members[0], stack, minimums)
-  }
-
-  members
-}
-
 pub fn examine(plan: Plan) -> Findings {
   proved require every level in plan.stack { level.layer.pallet == plan.pallet }
 
@@ -174,7 +87,7 @@ pub fn examine(plan: Plan) -> Findings {
   claim result.towers.is_empty() == is_tied(layers_of(plan))
   claim result.air.channels.is_empty() == not lets_air_through(layers_of(plan), plan.pallet)
   claim result.shortfalls.is_empty() == is_well_aired(layers_of(plan), plan.minimum_air)
-  claim if result.passes() { nothing_hangs_in_the_air(layers_of(plan)) }
+  claim if result.passes() { support.nothing_hangs_in_the_air(layers_of(plan)) }
   claim if result.passes() { nothing_is_sealed_in(layers_of(plan), plan.minimum_air) }
 
   // A plan with no minimum air never fails for a carton's air.
@@ -193,8 +106,8 @@ pub fn examine(plan: Plan) -> Findings {
 
   stack = plan.stack.map(level => level.layer)
   supports = support.of_stack(stack)
-  poorly_supported = poor_members(stack, supports, plan.minimum_support)
-  proof support_leaves_nothing_hanging(stack, plan.minimum_support)
+  poorly_supported = support.poor_members(stack, supports, plan.minimum_support)
+  proof support.support_leaves_nothing_hanging(stack, plan.minimum_support)
   separate = towers.find(stack, supports)
   flow = air.follow(stack, plan.pallet)
   carton_air = ventilation.of_stack(stack, plan.pallet, flow)

@@ -18,22 +18,12 @@ pub spec fn Minimums.is_missed(self, carton: Carton, squares: Int) -> Bool {
   }
 }
 
-// Having no minimum asks no more than 0% does.
-pub fn Minimums.percent_for(self, carton: Carton) -> Percent {
-  claim every squares: Int {
-    if squares >= 0 {
-      (squares * 100 < result * area_of(carton.outline)) == @is_missed(carton, squares)
-    }
-  }
-
-  (@by_size.get(carton.size.name) else @for_all) else 0
-}
-
-// The fewest squares that are enough.
+// The fewest squares that are enough. Having no minimum asks no more than 0% does.
 pub fn Minimums.needed(self, carton: Carton) -> Int {
   claim every squares: Int {
     if squares >= 0 { (squares < result) == @is_missed(carton, squares) }
   }
 
-  (carton.outline.area() * @percent_for(carton)).ceil_div(100)
+  percent = (@by_size.get(carton.size.name) else @for_all) else 0
+  (carton.outline.area() * percent).ceil_div(100)
 }

@@ -5,10 +5,11 @@ import ./drawing
 import ./findings { Findings }
 import ./grid { Rect, Square, numbered }
 import ./layers { Carton, CartonSize }
+import ./members { Member }
 import ./minimums { Minimums }
 import ./plans { Plan }
 import ./support { Support }
-import ./towers { Member, Tower }
+import ./towers { Tower }
 import ./ventilation { Shortfall }
 
 fn section(heading: Str, lines: [Text]) -> Text {
@@ -79,9 +80,9 @@ fn layers_section(found: Findings) -> Text {
 
 fn poor_support_line(member: Member, found: Findings) -> Text {
   carton = carton_of(member, found.plan)
-  support = found.supports[member.level][member.carton]
-  needed = support.needed(found.plan.minimum_support.percent_for(carton))
-  "layer {member.level + 1}, {carton_name(carton)}: {squares_supported(support)}, needs {needed}"
+  supported = squares_supported(found.supports[member.level][member.carton])
+  needed = support.needed(carton, found.plan.minimum_support)
+  "layer {member.level + 1}, {carton_name(carton)}: {supported}, needs {needed}"
 }
 
 fn support_heading(poor: Int, minimums: Minimums) -> Text {

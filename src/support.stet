@@ -1,7 +1,8 @@
 // Works out what each carton rests on, and whether that's enough.
 import ./grid { Rect, Square, area_of }
-import ./layers { Layer }
-import ./minimums { Percent }
+import ./layers { Carton, Layer }
+import ./members { Member }
+import ./minimums { Minimums }
 
 // `carton` is a position in the layer below, and `squares` is how many squares lie on that carton.
 pub data Contact { carton: Size, squares: Int }
@@ -23,12 +24,12 @@ pub spec fn covered_in_row(layer: Layer, y: Int, left: Int, right: Int) -> Int {
   range_list(left, right).count(x => is_covered(layer, x, y))
 }
 
-pub spec fn covered_under(outline: Rect, layer: Layer) -> Int {
+spec fn covered_under(outline: Rect, layer: Layer) -> Int {
   range_list(outline.top, outline.bottom)
     .sum(y => covered_in_row(layer, y, outline.left, outline.right))
 }
 
-pub proof fn what_is_supported_rests_on_a_carton(outline: Rect, below: Layer) {
+proof fn what_is_supported_rests_on_a_carton(outline: Rect, below: Layer) {
   claim if covered_under(outline, below) > 0 {
     any carton in below.cartons { outline.overlaps(carton.outline) }
   }
@@ -130,26 +131,6 @@ fn on_layer(outline: Rect, below: Layer) -> Support {
   Support { supported, area: outline.area(), contacts }
 }
 
-pub fn Support.is_poor(self, minimum: Percent) -> Bool {
-  // Exactly the minimum is enough, and nothing is rounded.
-  claim result == (@supported * 100 < minimum * @area or @supported <= 0)
-
-  // A carton that hangs in the air never passes, and one that's wholly supported always does.
-  claim if @area > 0 and @supported == 0 { result }
-  claim if @area > 0 and @supported == @area { not result }
-
-  @supported < @needed(minimum)
-}
-
-// The fewest squares that are enough. Even a minimum of 0% doesn't let a carton hang in the air.
-pub fn Support.needed(self, minimum: Percent) -> Int {
-  claim every squares: Int {
-    (squares < result) == (squares * 100 < minimum * @area or squares <= 0)
-  }
-
-  max((@area * minimum).ceil_div(100), 1)
-}
-
 // A carton that rests on several others ties them together.
 pub fn Support.is_bridging(self) -> Bool { @contacts.size >= 2 }
 
@@ -202,4 +183,105 @@ pub fn of_stack(stack: [Frozen<Layer>]) -> List<List<Support>> {
       }
     })
   })
+}
+
+// The fewest squares that are enough. Even a minimum of 0% doesn't let a carton hang in the air.
+pub fn needed(carton: Carton, minimums: Minimums) -> Int {
+  claim every squares: Int {
+    (squares < result) == (squares <= 0 or minimums.is_missed(carton, squares))
+  }
+
+  max(minimums.needed(carton), 1)
+}
+
+fn is_poor(carton: Carton, supported: Int, minimums: Minimums) -> Bool {
+  // Exactly the minimum is enough, and nothing is rounded.
+  claim result == (supported <= 0 or minimums.is_missed(carton, supported))
+
+  // A carton that hangs in the air never passes, and one that's wholly supported always does.
+  claim if supported == 0 { result }
+  claim if supported == area_of(carton.outline) { not result }
+
+  supported < needed(carton, minimums)
+}
+
+// A carton needs its size's minimum, and whatever that is, something under it.
+spec fn lacks_support(carton: Carton, below: Layer, minimums: Minimums) -> Bool {
+  squares = covered_under(carton.outline, below)
+  squares <= 0 or minimums.is_missed(carton, squares)
+}
+
+spec fn is_poorly_supported(member: Member, stack: [Frozen<Layer>], minimums: Minimums) -> Bool {
+  member.is_in(stack)
+    and member.level > 0
+    and lacks_support(stack[member.level].cartons[member.carton], stack[member.level - 1], minimums)
+}
+
+// Each poorly supported carton is listed once, and no other is.
+pub spec fn are_poor_members_of(
+  members: [Member],
+  stack: [Frozen<Layer>],
+  minimums: Minimums,
+) -> Bool {
+  members.all_distinct(member => member) and every member: Member {
+    members.has(member) == is_poorly_supported(member, stack, minimums)
+  }
+}
+
+pub spec fn is_well_supported(stack: [Frozen<Layer>], minimums: Minimums) -> Bool {
+  every level in 1..stack.size {
+    every carton in stack[level].cartons { not lacks_support(carton, stack[level - 1], minimums) }
+  }
+}
+
+// Lists the poorly supported cartons, from the bottom up.
+pub fn poor_members(
+  stack: [Frozen<Layer>],
+  supports: [List<Support>],
+  minimums: Minimums,
+) -> List<Member> {
+  proved require has_counts_of(supports, stack)
+  claim are_poor_members_of(result, stack, minimums)
+  claim (result.size == 0) == is_well_supported(stack, minimums)
+
+  poor = members.select(stack, member => {
+    carton = stack[member.level].cartons[member.carton]
+    is_poor(carton, supports[member.level][member.carton].supported, minimums)
+  })
+
+  prove every level, layer in stack {
+    every index, carton in layer.cartons {
+      (level > 0 and lacks_support(carton, stack[level - 1], minimums))
+        == poor.has(Member { level, carton: index })
+    }
+  }
+
+  prove if poor.size > 0 {
+    poor.has(poor[0]) and is_poorly_supported(poor[0], stack, minimums)
+  }
+
+  poor
+}
+
+pub spec fn nothing_hangs_in_the_air(stack: [Frozen<Layer>]) -> Bool {
+  every level in 1..stack.size {
+    every carton in stack[level].cartons {
+      any below in stack[level - 1].cartons { carton.outline.overlaps(below.outline) }
+    }
+  }
+}
+
+pub proof fn support_leaves_nothing_hanging(stack: [Frozen<Layer>], minimums: Minimums) {
+  claim if is_well_supported(stack, minimums) { nothing_hangs_in_the_air(stack) }
+
+  prove every level in 1..stack.size {
+    every carton in stack[level].cartons {
+      if covered_under(carton.outline, stack[level - 1]) > 0 {
+        any below in stack[level - 1].cartons { carton.outline.overlaps(below.outline) }
+      }
+    }
+  } by {
+    // A covered square has to lie on some carton.
+    what_is_supported_rests_on_a_carton(carton.outline, stack[level - 1])
+  }
 }

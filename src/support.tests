@@ -1,4 +1,6 @@
 import ./helpers { stacked }
+import ./layers { CartonSize }
+import ./minimums { Percent }
 
 test "a carton rests on the squares of the layer just below it" {
   supports = of_stack(stacked([
@@ -23,9 +25,14 @@ test "a square with a vent hole still gives and takes support" {
   expect of_stack(stacked([["+o+", "+-+"], ["+-+", "+o+"]]))[1][0].supported == 6
 }
 
-test "exactly the minimum is enough, and two thirds isn't 67%" {
-  three_quarters = Support { supported: 9, area: 12, contacts: [] }
-  expect not three_quarters.is_poor(75) and three_quarters.is_poor(76)
-  two_thirds = Support { supported: 8, area: 12, contacts: [] }
-  expect not two_thirds.is_poor(66) and two_thirds.is_poor(67)
+// Judges a carton of twelve squares.
+fn is_poor_at(percent: Percent, supported: Int) -> Bool {
+  size = CartonSize { name: "tray", width: 4, depth: 3 }
+  carton = Carton(size, Rect { left: 0, top: 0, right: 4, bottom: 3 }, [])
+  is_poor(carton, supported, Minimums { for_all: percent })
+}
+
+test "exactly the minimum support is enough, and two thirds isn't 67%" {
+  expect not is_poor_at(75, supported: 9) and is_poor_at(76, supported: 9)
+  expect not is_poor_at(66, supported: 8) and is_poor_at(67, supported: 8)
 }

@@ -1,26 +1,18 @@
 // Finds the parts of a stack that nothing ties together.
 import ./chains { Link, are_groups_of, are_joined, is_listed }
 import ./layers { Layer }
+import ./members { Member, carton_of }
 import ./support { Support, has_contacts_of }
-
-// A carton, by its layer's position in the stack and its own in that layer.
-pub data Member { level: Size, carton: Size }
 
 // Cartons that rest on each other, directly or through other members, from the bottom up.
 pub data Tower { members: List<Member> }
 
-pub spec fn Member.is_in(self, stack: [Frozen<Layer>]) -> Bool {
-  @level < stack.size and @carton < stack[@level].cartons.size
-}
-
-// It's in the layer just above the other, and covers at least one of the other's squares.
-pub spec fn Member.rests_on(self, other: Member, stack: [Frozen<Layer>]) -> Bool {
-  @is_in(stack)
-    and other.is_in(stack)
-    and @level == other.level + 1
-    and stack[@level].cartons[@carton].outline.overlaps(
-      stack[other.level].cartons[other.carton].outline
-    )
+// The upper carton is in the layer just above the other, and covers at least one of its squares.
+spec fn rests_on(upper: Member, lower: Member, stack: [Frozen<Layer>]) -> Bool {
+  upper.is_in(stack)
+    and lower.is_in(stack)
+    and upper.level == lower.level + 1
+    and carton_of(upper, stack).outline.overlaps(carton_of(lower, stack).outline)
 }
 
 // A chain of cartons, each resting on or under the next, joins any two.
@@ -28,7 +20,7 @@ pub spec fn holds_together(stack: [Frozen<Layer>]) -> Bool {
   every a: Member {
     every b: Member {
       if a.is_in(stack) and b.is_in(stack) {
-        are_joined(a, b, (upper, lower) => upper.rests_on(lower, stack))
+        are_joined(a, b, (upper, lower) => rests_on(upper, lower, stack))
       }
     }
   }
@@ -40,7 +32,7 @@ pub spec fn are_towers_of(towers: [Tower], stack: [Frozen<Layer>]) -> Bool {
   are_groups_of(
     towers.map(tower => tower.members),
     member => member.is_in(stack),
-    (upper, lower) => upper.rests_on(lower, stack),
+    (upper, lower) => rests_on(upper, lower, stack),
   )
 }
 
@@ -77,12 +69,12 @@ fn Numbering.links(self, stack: [Frozen<Layer>], supports: [List<Support>]) -> L
   claim every link in result {
     link.from < @members.size
       and link.to < @members.size
-      and @members[link.from].rests_on(@members[link.to], stack)
+      and rests_on(@members[link.from], @members[link.to], stack)
   }
 
   claim every from, upper in @members {
     every to, lower in @members {
-      if upper.rests_on(lower, stack) { result.has(Link { from, to }) }
+      if rests_on(upper, lower, stack) { result.has(Link { from, to }) }
     }
   }
 
@@ -93,7 +85,7 @@ fn Numbering.links(self, stack: [Frozen<Layer>], supports: [List<Support>]) -> L
     added = contacts.map(contact => Link { from, to: @starts[member.level - 1] + contact.carton })
 
     prove every to, lower in @members {
-      if member.rests_on(lower, stack) { added.has(Link { from, to }) }
+      if rests_on(member, lower, stack) { added.has(Link { from, to }) }
     }
 
     links.append(added)
@@ -121,7 +113,7 @@ fn groups(stack: [Frozen<Layer>], supports: [List<Support>]) -> List<Tower> {
     members,
     links,
     member => member.is_in(stack),
-    (upper, lower) => upper.rests_on(lower, stack),
+    (upper, lower) => rests_on(upper, lower, stack),
   )
   towers = joined.map(group => Tower { members: group })
   towers

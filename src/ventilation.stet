@@ -4,8 +4,8 @@ part proofs/ventilation
 import ./air { Air, are_blockers_of, is_lowest_blocker, is_open }
 import ./grid { Pallet, Rect, Square }
 import ./layers { Carton, Layer }
+import ./members { Member, carton_of }
 import ./minimums { Minimums }
-import ./towers { Member }
 import ./vents { Vents }
 
 // A carton's air is the number of its own holes that every layer leaves clear.
@@ -79,27 +79,10 @@ fn short_members(stack: [Frozen<Layer>], counts: [List<Int>], minimums: Minimums
   claim every member: Member { result.has(member) == is_short(member, stack, minimums) }
   claim result.all_distinct(member => member)
 
-  var members = List<Member>()
-  for level, layer in stack {
-    invariant every member: Member {
-      members.has(member) == (member.level < level and is_short(member, stack, minimums))
-    }
-
-    for index, carton in layer.cartons {
-      invariant members.all_distinct(member => member)
-      invariant every member: Member {
-        members.has(member)
-          == ((member.level < level or (member.level == level and member.carton < index))
-            and is_short(member, stack, minimums))
-      }
-
-      if counts[level][index] < minimums.needed(carton) {
-        members.push(Member { level, carton: index })
-      }
-    }
-  }
-
-  members
+  members.select(stack, member => {
+    carton = stack[member.level].cartons[member.carton]
+    counts[member.level][member.carton] < minimums.needed(carton)
+  })
 }
 
 // How many of a carton's holes are put down to one layer.
@@ -165,10 +148,6 @@ pub data Shortfall { members: List<Member>, blockages: List<Blockage> }
 spec fn are_alike(a: Carton, b: Carton) -> Bool {
   a.outline == b.outline
     and every square: Square { a.vents.holes().has(square) == b.vents.holes().has(square) }
-}
-
-spec fn carton_of(member: Member, stack: [Frozen<Layer>]) -> Carton {
-  stack[member.level].cartons[member.carton]
 }
 
 fn group_alike(members: [Member], stack: [Frozen<Layer>]) -> List<List<Member>> {
