@@ -103,6 +103,10 @@ spec fn is_open_on(pallet: Pallet, stack: [Frozen<Layer>], square: Square) -> Bo
   pallet.deck().has(square) and is_open(stack, square)
 }
 
+pub spec fn lets_air_through(stack: [Frozen<Layer>], pallet: Pallet) -> Bool {
+  any square: Square { is_open_on(pallet, stack, square) }
+}
+
 spec fn are_open_neighbors(pallet: Pallet, stack: [Frozen<Layer>], a: Square, b: Square) -> Bool {
   is_open_on(pallet, stack, a) and is_open_on(pallet, stack, b) and share_a_side(a, b)
 }
@@ -144,7 +148,7 @@ pub fn follow(stack: [Frozen<Layer>], pallet: Pallet) -> Air {
   }
 
   claim are_channels_of(result.channels, stack, pallet)
-  claim result.channels.is_empty() == not any square: Square { is_open_on(pallet, stack, square) }
+  claim result.channels.is_empty() == not lets_air_through(stack, pallet)
 
   claim are_blockers_of(result.blockers, stack, pallet)
 

@@ -16,7 +16,7 @@ spec fn rests_on(upper: Member, lower: Member, stack: [Frozen<Layer>]) -> Bool {
 }
 
 // A chain of cartons, each resting on or under the next, joins any two.
-pub spec fn holds_together(stack: [Frozen<Layer>]) -> Bool {
+spec fn holds_together(stack: [Frozen<Layer>]) -> Bool {
   every a: Member {
     every b: Member {
       if a.is_in(stack) and b.is_in(stack) {
@@ -25,6 +25,9 @@ pub spec fn holds_together(stack: [Frozen<Layer>]) -> Bool {
     }
   }
 }
+
+// One layer has no towers, as nothing is stacked.
+pub spec fn is_tied(stack: [Frozen<Layer>]) -> Bool { stack.size == 1 or holds_together(stack) }
 
 // Each carton is in just one tower, and two are in the same one exactly when such a chain joins
 // them.
@@ -119,11 +122,10 @@ fn groups(stack: [Frozen<Layer>], supports: [List<Support>]) -> List<Tower> {
   towers
 }
 
-// Returns no towers if the stack holds together. Nor does one layer have any, as nothing is
-// stacked.
+// Returns no towers if the stack is tied.
 pub fn find(stack: [Frozen<Layer>], supports: [List<Support>]) -> List<Tower> {
   proved require has_contacts_of(supports, stack)
-  claim result.is_empty() == (stack.size == 1 or holds_together(stack))
+  claim result.is_empty() == is_tied(stack)
   claim result.is_empty() or are_towers_of(result, stack)
 
   towers = groups(stack, supports)

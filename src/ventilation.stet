@@ -2,14 +2,14 @@
 part proofs/ventilation
 
 import ./air { Air, are_blockers_of, is_lowest_blocker, is_open }
-import ./grid { Pallet, Rect, Square }
+import ./grid { Pallet, Rect, Square, area_of }
 import ./layers { Carton, Layer }
 import ./members { Member, carton_of }
 import ./minimums { Minimums }
 import ./vents { Vents }
 
 // A carton's air is the number of its own holes that every layer leaves clear.
-pub spec fn air_of(carton: Carton, stack: [Frozen<Layer>]) -> Int {
+spec fn air_of(carton: Carton, stack: [Frozen<Layer>]) -> Int {
   carton.vents.holes().count(vent => is_open(stack, vent))
 }
 
@@ -64,11 +64,11 @@ pub fn of_stack(stack: [Frozen<Layer>], pallet: Pallet, air: Air) -> List<List<I
   stack.map(layer => layer.cartons.map(carton => open_within(carton.outline, open)))
 }
 
-pub spec fn has_too_little(carton: Carton, stack: [Frozen<Layer>], minimums: Minimums) -> Bool {
+spec fn has_too_little(carton: Carton, stack: [Frozen<Layer>], minimums: Minimums) -> Bool {
   minimums.is_missed(carton, air_of(carton, stack))
 }
 
-pub spec fn is_short(member: Member, stack: [Frozen<Layer>], minimums: Minimums) -> Bool {
+spec fn is_short(member: Member, stack: [Frozen<Layer>], minimums: Minimums) -> Bool {
   member.is_in(stack)
     and has_too_little(stack[member.level].cartons[member.carton], stack, minimums)
 }
@@ -258,4 +258,47 @@ pub fn shortfalls(
     )
     Shortfall { members, blockages: blocked }
   })
+}
+
+pub spec fn is_well_aired(stack: [Frozen<Layer>], minimums: Minimums) -> Bool {
+  every layer in stack {
+    every carton in layer.cartons { not has_too_little(carton, stack, minimums) }
+  }
+}
+
+// Wherever the plan asks for any air at all, the carton has a hole that air goes right through.
+pub spec fn nothing_is_sealed_in(stack: [Frozen<Layer>], minimums: Minimums) -> Bool {
+  every layer in stack {
+    every carton in layer.cartons {
+      if (minimums.by_size.get(carton.size.name) else minimums.for_all) is some(percent)
+          and percent > 0 {
+        any vent in carton.vents.holes() { is_open(stack, vent) }
+      }
+    }
+  }
+}
+
+pub proof fn shortfalls_decide_air(
+  shortfalls: [Shortfall],
+  stack: [Frozen<Layer>],
+  minimums: Minimums,
+) {
+  require are_shortfalls_of(shortfalls, stack, minimums)
+  claim (shortfalls.size == 0) == is_well_aired(stack, minimums)
+  claim if is_well_aired(stack, minimums) { nothing_is_sealed_in(stack, minimums) }
+
+  prove every level, layer in stack {
+    every index, carton in layer.cartons {
+      has_too_little(carton, stack, minimums)
+        == is_short(Member { level, carton: index }, stack, minimums)
+    }
+  }
+
+  prove every layer in stack {
+    every carton in layer.cartons {
+      area_of(carton.outline) > 0
+        and (air_of(carton, stack) == 0
+          or any vent in carton.vents.holes() { is_open(stack, vent) })
+    }
+  }
 }
