@@ -50,6 +50,15 @@ fn cartons_section(plan: Plan) -> Text {
   section(heading, aligned(rows, [:left, :left, :right]))
 }
 
+// A plan with any `minimum air` line, even of 0%, is shown each carton's air: in a column of the
+// layers, in a section of its own and in the detail. Any other plan only gets `airless_note`.
+fn shows_carton_air(plan: Plan) -> Bool { not plan.minimum_air.is_empty() }
+
+fn least_support(supports: [Support]) -> Int {
+  supports.map(support => percent(support.supported, support.area)).min()
+    else panic("a plan has no empty layer")
+}
+
 fn least_air(found: Findings, index: Size) -> Int {
   cartons = found.plan.stack[index].layer.cartons
   shares = List.filled_by(cartons.size, position => {
@@ -59,23 +68,36 @@ fn least_air(found: Findings, index: Size) -> Int {
   shares.min() else panic("a plan has no empty layer")
 }
 
+table LayerColumn | heading: Str    | alignment: unicode.Align {
+  number          | "Layer"         | :right
+  pattern         | "Pattern"       | :left
+  cartons         | "Cartons"       | :right
+  least_support   | "Least support" | :right
+  bridging        | "Bridging"      | :right
+  least_air       | "Least air"     | :right
+}
+
+fn LayerColumn.cell(self, found: Findings, index: Size) -> Text {
+  supports = found.supports[index]
+  match self {
+    :number => "{index + 1}"
+    :pattern => found.plan.stack[index].label
+    :cartons => "{supports.size}"
+    :least_support => "{least_support(supports)}%"
+    :bridging => "{supports.count(support => support.is_bridging())}"
+    :least_air => "{least_air(found, index)}%"
+  }
+}
+
 fn layers_section(found: Findings) -> Text {
-  var rows: List<List<Text>> = [["Layer", "Pattern", "Cartons", "Least support", "Bridging"]]
-  for index, level in found.plan.stack {
-    supports = found.supports[index]
-    least = supports.map(support => percent(support.supported, support.area)).min()
-      else panic("a plan has no empty layer")
-    bridging = supports.count(support => support.is_bridging())
-    rows.push(["{index + 1}", level.label, "{supports.size}", "{least}%", "{bridging}"])
+  columns =
+    LayerColumn.all.filter(column => column is not :least_air or shows_carton_air(found.plan))
+  var rows: List<List<Text>> = [columns.map(column => "{column.heading}")]
+  for index in 0..found.plan.stack.size {
+    rows.push(columns.map(column => column.cell(found, index)))
   }
 
-  if not found.plan.minimum_air.is_empty() {
-    rows[0].push("Least air")
-    for index in 0..found.plan.stack.size { rows[index + 1].push("{least_air(found, index)}%") }
-  }
-
-  lines = aligned(rows, [:right, :left, :right, :right, :right, :right])
-  section("Layers, from the bottom up:", lines)
+  section("Layers, from the bottom up:", aligned(rows, columns.map(column => column.alignment)))
 }
 
 fn poor_support_line(member: Member, found: Findings) -> Text {
@@ -155,15 +177,17 @@ table air_mark(blocker: Size?) -> Char {
   some(_) => 'x'
 }
 
+fn airless_note(found: Findings) -> Text? {
+  if shows_carton_air(found.plan) { return none }
+  airless = found.carton_air.sum(layer => layer.count(squares => squares == 0))
+  if airless > 0 { "note: no air reaches {counted(airless, "carton")}" } else { none }
+}
+
 fn air_section(found: Findings) -> Text {
   air = found.air
   count = if air.channels.is_empty() { "none" } else { "{air.channels.size}" }
   var lines = air.channels.map(channel => channel_line(channel, found.plan)) + blocking_lines(air)
-  airless = found.carton_air.sum(layer => layer.count(squares => squares == 0))
-  if airless > 0 and found.plan.minimum_air.is_empty() {
-    lines.push("note: no air reaches {counted(airless, "carton")}")
-  }
-
+  if airless_note(found) is some(note) { lines.push(note) }
   section("Air channels: {count} open from bottom to top", lines)
 }
 
@@ -227,15 +251,16 @@ fn detail_section(found: Findings, index: Size) -> Text {
   level = found.plan.stack[index]
   var lines = drawing.draw(level.layer)
   for position, support in found.supports[index] {
+    carton = level.layer.cartons[position]
     base = if index == 0 { "the pallet" } else { squares_supported(support) }
-    lines.push("{carton_name(level.layer.cartons[position])} rests on {base}")
+    lines.push("{carton_name(carton)} rests on {base}")
     for contact in support.contacts {
       below = found.plan.stack[index - 1].layer.cartons[contact.carton]
       lines.push("  {contact.squares} on {carton_name(below)}")
     }
 
-    if not found.plan.minimum_air.is_empty() {
-      lines.push("  air: {share(found.carton_air[index][position], support.area)}")
+    if shows_carton_air(found.plan) {
+      lines.push("  air: {share(found.carton_air[index][position], carton.outline.area())}")
     }
   }
 
@@ -254,7 +279,7 @@ pub fn write(found: Findings, with_detail: Bool) -> Text {
     air_map_section(found),
   ]
 
-  if not found.plan.minimum_air.is_empty() { sections.push(carton_air_section(found)) }
+  if shows_carton_air(found.plan) { sections.push(carton_air_section(found)) }
   if with_detail {
     for index in 0..found.plan.stack.size { sections.push(detail_section(found, index)) }
   }
