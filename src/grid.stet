@@ -43,15 +43,6 @@ pub fn Rect.around(rects: [Rect]) -> Rect {
   span
 }
 
-// Words a run of rows, columns or layers, as in "row 2" or "rows 2-5".
-pub fn numbered(noun: Str, first: Int, last: Int) -> Text {
-  if first == last { "{noun} {first}" } else { "{noun}s {first}-{last}" }
-}
-
-pub fn Rect.place(self) -> Text {
-  "{numbered("row", @top + 1, @bottom)}, {numbered("column", @left + 1, @right)}"
-}
-
 pub spec fn Square.is_before(self, other: Square) -> Bool {
   @y < other.y or (@y == other.y and @x < other.x)
 }

@@ -3,7 +3,7 @@ import unicode
 import ./air { Air, Channel }
 import ./drawing
 import ./findings { Findings }
-import ./grid { Rect, Square, numbered }
+import ./grid { Rect, Square }
 import ./layers { Carton, CartonSize }
 import ./members { Member }
 import ./minimums { Minimums }
@@ -23,6 +23,28 @@ fn aligned(rows: [List<Text>], alignments: [unicode.Align]) -> List<Text> {
 // Unlike `with_noun`, this has no thousands separators, so that it matches the other numbers.
 fn counted(count: Int, noun: Str) -> Text {
   if count == 1 { "1 {noun}" } else { "{count} {noun}s" }
+}
+
+// Rows, columns or layers that follow each other, counting from 1.
+data Run { first: Int, last: Int }
+
+// Words runs, as in "row 2", "rows 2-5" or "layers 1-3, 5, 7".
+fn numbered(noun: Str, runs: [Run]) -> Text {
+  is_single = runs.size == 1 and runs[0].first == runs[0].last
+  var text = if is_single { "{noun} " } else { "{noun}s " }
+  for at, run in runs {
+    if at > 0 { text.add(", ") }
+    text.add_int(run.first)
+    if run.last != run.first { text.add("-{run.last}") }
+  }
+
+  text
+}
+
+fn place_of(rect: Rect) -> Text {
+  rows = numbered("row", [Run { first: rect.top + 1, last: rect.bottom }])
+  columns = numbered("column", [Run { first: rect.left + 1, last: rect.right }])
+  "{rows}, {columns}"
 }
 
 fn carton_name(carton: Carton) -> Text { "{carton.size.name} at {carton.outline.corner().place()}" }
@@ -135,8 +157,8 @@ fn tower_line(tower: Tower, plan: Plan) -> Text {
   lowest = tower.members[0]
   highest = tower.members[tower.members.size - 1]
   extent = Rect.around(tower.members.map(member => carton_of(member, plan).outline))
-  levels = numbered("layer", lowest.level + 1, highest.level + 1)
-  "{extent.place()}: {counted(tower.members.size, "carton")} in {levels}"
+  span = numbered("layer", [Run { first: lowest.level + 1, last: highest.level + 1 }])
+  "{place_of(extent)}: {counted(tower.members.size, "carton")} in {span}"
 }
 
 fn towers_section(found: Findings) -> Text {
@@ -156,7 +178,7 @@ fn channel_line(channel: Channel, plan: Plan) -> Text {
   })
 
   route = if has_vent { "through vent holes" } else { "over bare pallet" }
-  "{extent.place()}: {counted(channel.squares.size, "square")} {route}"
+  "{place_of(extent)}: {counted(channel.squares.size, "square")} {route}"
 }
 
 // The bottom layer is left out, since no channel starts under the solid part of a carton.
@@ -196,20 +218,19 @@ fn air_map_section(found: Findings) -> Text {
   section("Air from above (o open, x blocked higher up, # blocked by the bottom layer):", rows)
 }
 
-// Words the members' layers, as in "layer 4" or "layers 1-3, 5, 7".
-fn layer_ranges(members: [Member]) -> Text {
-  var runs = List<(Int, Int)>()
+// The members have to be from the bottom up, and each in a layer of its own.
+fn layer_runs(members: [Member]) -> List<Run> {
+  var runs = List<Run>()
   for member in members {
     number = member.level + 1
-    if edit runs.last() is some(run) and run.1 == number - 1 {
-      run.1 = number
+    if edit runs.last() is some(run) and run.last == number - 1 {
+      run.last = number
     } else {
-      runs.push((number, number))
+      runs.push(Run { first: number, last: number })
     }
   }
 
-  ranges = runs.map(((first, last)) => if first == last { "{first}" } else { "{first}-{last}" })
-  "{if members.size == 1 { "layer" } else { "layers" }} {ranges.join(", ")}"
+  runs
 }
 
 fn shortfall_lines(shortfall: Shortfall, found: Findings) -> List<Text> {
@@ -217,7 +238,7 @@ fn shortfall_lines(shortfall: Shortfall, found: Findings) -> List<Text> {
   carton = carton_of(lowest, found.plan)
   air = share(found.carton_air[lowest.level][lowest.carton], carton.outline.area())
   needed = found.plan.minimum_air.needed(carton)
-  place = "{carton_name(carton)} in {layer_ranges(shortfall.members)}"
+  place = "{carton_name(carton)} in {numbered("layer", layer_runs(shortfall.members))}"
   var lines: List<Text> = ["{place}: {air}, needs {needed}"]
   holes = carton.vents.list().size
   if holes < needed { lines.push("  too few holes: {counted(holes, "square")}") }
