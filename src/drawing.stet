@@ -149,10 +149,10 @@ fn trace_outline(rows: [Text], start: Square) -> Rect {
   Rect { left: start.x, top: start.y, right: x + 1, bottom: y + 1 }
 }
 
-spec fn is_read(rows: [Text], outline: Rect, vents: [Square], square: Square) -> Bool {
+spec fn is_read(rows: [Text], outline: Rect, holes: [Square], square: Square) -> Bool {
   0 <= square.y < rows.size
     and 0 <= square.x < rows[square.y].size
-    and if vents.has(square) {
+    and if holes.has(square) {
       rows[square.y][square.x] == vent and plain_mark(outline, square) != corner
     } else {
       rows[square.y][square.x] == plain_mark(outline, square)
@@ -160,7 +160,7 @@ spec fn is_read(rows: [Text], outline: Rect, vents: [Square], square: Square) ->
 }
 
 // Checks every mark on and inside the outline. A hole can be anywhere but on a corner.
-fn read_vents(rows: [Text], outline: Rect) -> List<Square> {
+fn read_holes(rows: [Text], outline: Rect) -> List<Square> {
   claim if succeeds {
     every square in result { outline.has(square) }
   }
@@ -175,23 +175,23 @@ fn read_vents(rows: [Text], outline: Rect) -> List<Square> {
     if is_drawn_in(rows, carton) and carton.outline == outline { succeeds }
   }
 
-  var vents = List<Square>()
+  var holes = List<Square>()
   squares = outline.squares()
   for at, square in squares {
-    invariant every found in vents { outline.has(found) and is_read(rows, outline, vents, found) }
-    invariant every done in squares[..at] { is_read(rows, outline, vents, done) }
+    invariant every found in holes { outline.has(found) and is_read(rows, outline, holes, found) }
+    invariant every done in squares[..at] { is_read(rows, outline, holes, done) }
 
     mark = rows[square.y][square.x]
     expected = plain_mark(outline, square)
     if mark == vent and expected != corner {
-      vents.push(square)
+      holes.push(square)
     } else if mark != expected {
       message = "expected '{Char(expected)}' in this carton, but found '{Char(mark)}'"
       fail DrawingError { square, message }
     }
   }
 
-  vents
+  holes
 }
 
 fn read_carton(rows: [Text], start: Square, sizes: [CartonSize]) -> Carton {
@@ -213,13 +213,13 @@ fn read_carton(rows: [Text], start: Square, sizes: [CartonSize]) -> Carton {
   }
 
   outline = trace_outline(rows, start)
-  vents = read_vents(rows, outline)
+  holes = read_holes(rows, outline)
   size = find_size(sizes, outline.width(), outline.depth()) else {
     message = "this outline is {outline.width()} x {outline.depth()}, which isn't a declared size"
     fail DrawingError { square: start, message }
   }
 
-  Carton(size, outline, vents)
+  Carton(size, outline, holes)
 }
 
 pub fn read(rows: [Text], pallet: Pallet, sizes: [CartonSize]) -> Layer {

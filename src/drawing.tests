@@ -40,8 +40,8 @@ test "the gap in a pinwheel isn't a carton, though it has a carton's size" {
 }
 
 test "a vent hole can be inside a carton or on a side" {
-  vents = read_rows(["+o-+", "| oo", "+--+"]).cartons[0].vents.list()
-  expect vents.map(square => (square.x, square.y)) == [(1, 0), (2, 1), (3, 1)]
+  holes = read_rows(["+o-+", "| oo", "+--+"]).cartons[0].vents.list()
+  expect holes.map(square => (square.x, square.y)) == [(1, 0), (2, 1), (3, 1)]
 }
 
 test "an outline of no declared size is refused" {

@@ -1,12 +1,12 @@
 // Runs every check on a plan's stack, and decides whether it passes.
-import ./air { Air, are_blockers_of, are_channels_of, lets_air_through }
+import ./air_channels { Air, are_blockers_of, are_channels_of, lets_air_through }
+import ./carton_air { Shortfall, are_shortfalls_of, has_air_of, is_well_aired }
 import ./layers { Layer }
 import ./members { Member }
 import ./minimums { Minimums }
 import ./plans { Plan }
 import ./support { Support, are_poor_members_of, has_contacts_of, has_counts_of, is_well_supported }
 import ./towers { Tower, are_towers_of, is_tied }
-import ./ventilation { Shortfall, are_shortfalls_of, has_air_of, is_well_aired }
 
 pub data Findings {
   plan: Plan,
@@ -39,7 +39,7 @@ pub fn examine(plan: Plan) -> Findings {
   claim result.shortfalls.is_empty() == is_well_aired(layers_of(plan), plan.minimum_air)
   claim if result.passes() { support.nothing_hangs_in_the_air(layers_of(plan)) }
   claim if result.passes() {
-    ventilation.nothing_is_sealed_in(layers_of(plan), plan.minimum_air)
+    carton_air.nothing_is_sealed_in(layers_of(plan), plan.minimum_air)
   }
 
   // A plan with no minimum air never fails for a carton's air.
@@ -61,11 +61,19 @@ pub fn examine(plan: Plan) -> Findings {
   poorly_supported = support.poor_members(stack, supports, plan.minimum_support)
   proof support.support_leaves_nothing_hanging(stack, plan.minimum_support)
   separate = towers.find(stack, supports)
-  flow = air.follow(stack, plan.pallet)
-  carton_air = ventilation.of_stack(stack, plan.pallet, flow)
-  shortfalls = ventilation.shortfalls(stack, carton_air, plan.minimum_air, flow)
-  proof ventilation.shortfalls_decide_air(shortfalls, stack, plan.minimum_air)
-  Findings { plan, supports, poorly_supported, towers: separate, air: flow, carton_air, shortfalls }
+  air = air_channels.follow(stack, plan.pallet)
+  air_squares = carton_air.of_stack(stack, plan.pallet, air)
+  shortfalls = carton_air.shortfalls(stack, air_squares, plan.minimum_air, air)
+  proof carton_air.shortfalls_decide_air(shortfalls, stack, plan.minimum_air)
+  Findings {
+    plan,
+    supports,
+    poorly_supported,
+    towers: separate,
+    air,
+    carton_air: air_squares,
+    shortfalls,
+  }
 }
 
 pub fn Findings.has_poor_support(self) -> Bool { not @poorly_supported.is_empty() }

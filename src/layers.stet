@@ -1,6 +1,6 @@
 // Cartons, and the layers that they're laid out in.
 import ./grid { Pallet, Rect, Square }
-import ./vents { Vents }
+import ./vent_holes { Vents }
 
 // An outline needs a square for each of its corners.
 pub type Side = Int where it >= 2

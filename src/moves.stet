@@ -182,8 +182,8 @@ fn Orientation.carton(self, carton: Carton, pallet: Pallet) -> Carton {
   claim if @fits(pallet) { @takes_carton(carton, result, pallet) }
   claim if @fits(pallet) { @takes_outline(carton.outline, result.outline, pallet) }
 
-  vents = carton.vents.list().map(vent => @square(vent, pallet))
-  Carton(carton.size, @outline(carton.outline, pallet), vents)
+  holes = carton.vents.list().map(hole => @square(hole, pallet))
+  Carton(carton.size, @outline(carton.outline, pallet), holes)
 }
 
 // The cartons of the result are in reading order, like those of a drawing.

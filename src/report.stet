@@ -1,6 +1,7 @@
 // Words the report.
 import unicode
-import ./air { Air, Channel }
+import ./air_channels { Air, Channel }
+import ./carton_air { Shortfall }
 import ./drawing
 import ./findings { Findings }
 import ./grid { Rect, Square }
@@ -10,7 +11,6 @@ import ./minimums { Minimums }
 import ./plans { Plan }
 import ./support { Support }
 import ./towers { Tower }
-import ./ventilation { Shortfall }
 
 fn section(heading: Str, lines: [Text]) -> Text {
   "{heading}\n" + lines.map(line => "  {line}\n").join("")

@@ -2,7 +2,7 @@ import ./helpers { stacked }
 
 fn air_in(drawings: List<List<Text>>) -> List<List<Int>> {
   stack = stacked(drawings)
-  of_stack(stack, stack[0].pallet, air.follow(stack, stack[0].pallet))
+  of_stack(stack, stack[0].pallet, air_channels.follow(stack, stack[0].pallet))
 }
 
 test "a hole gives no air if any layer blocks it, below the carton or above" {

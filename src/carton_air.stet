@@ -1,16 +1,16 @@
 // Works out how much air each carton gets through its own holes, and whether that's enough.
-part proofs/ventilation
+part proofs/carton_air
 
-import ./air { Air, are_blockers_of, is_lowest_blocker, is_open }
+import ./air_channels { Air, are_blockers_of, is_lowest_blocker, is_open }
 import ./grid { Pallet, Rect, Square, area_of }
 import ./layers { Carton, Layer }
 import ./members { Member, carton_of }
 import ./minimums { Minimums }
-import ./vents { Vents }
+import ./vent_holes { Vents }
 
 // A carton's air is the number of its own holes that every layer leaves clear.
 spec fn air_of(carton: Carton, stack: [Frozen<Layer>]) -> Int {
-  carton.vents.holes().count(vent => is_open(stack, vent))
+  carton.vents.holes().count(hole => is_open(stack, hole))
 }
 
 pub spec fn has_air_of(counts: [List<Int>], stack: [Frozen<Layer>]) -> Bool {
@@ -89,7 +89,7 @@ fn short_members(stack: [Frozen<Layer>], counts: [List<Int>], minimums: Minimums
 pub data Blockage { level: Size, squares: Int }
 
 spec fn blocked_by(level: Size, carton: Carton, stack: [Frozen<Layer>]) -> Int {
-  carton.vents.holes().count(vent => is_lowest_blocker(stack, level, vent))
+  carton.vents.holes().count(hole => is_lowest_blocker(stack, level, hole))
 }
 
 // Each layer that's the lowest to block any of the holes is listed once, from the bottom up, with
@@ -115,7 +115,7 @@ fn blockages(carton: Carton, air: Air) -> List<Blockage> {
 
   holes = carton.vents.list()
   var counts = Map<Size, Int>()
-  for at, vent in holes {
+  for at, hole in holes {
     invariant every level: Size {
       (counts.get(level) else 0) == holes[..at].count(done => air.blockers.get(done) == level)
     }
@@ -123,7 +123,7 @@ fn blockages(carton: Carton, air: Air) -> List<Blockage> {
     invariant every _, count in counts { 0 < count <= at }
     invariant counts.values().sum() == holes[..at].count(done => air.blockers.has(done))
 
-    if air.blockers.get(vent) is some(level) { counts.increment(level) }
+    if air.blockers.get(hole) is some(level) { counts.increment(level) }
   }
 
   var found = counts.map((level, squares) => Blockage { level, squares })
@@ -198,7 +198,7 @@ fn group_alike(members: [Member], stack: [Frozen<Layer>]) -> List<List<Member>> 
       }
     }
   } by {
-    vents.same_holes_are_equal(first, second)
+    vent_holes.same_holes_are_equal(first, second)
   }
 
   groups.values()
@@ -272,7 +272,7 @@ pub spec fn nothing_is_sealed_in(stack: [Frozen<Layer>], minimums: Minimums) -> 
     every carton in layer.cartons {
       if (minimums.by_size.get(carton.size.name) else minimums.for_all) is some(percent)
           and percent > 0 {
-        any vent in carton.vents.holes() { is_open(stack, vent) }
+        any hole in carton.vents.holes() { is_open(stack, hole) }
       }
     }
   }
@@ -298,7 +298,7 @@ pub proof fn shortfalls_decide_air(
     every carton in layer.cartons {
       area_of(carton.outline) > 0
         and (air_of(carton, stack) == 0
-          or any vent in carton.vents.holes() { is_open(stack, vent) })
+          or any hole in carton.vents.holes() { is_open(stack, hole) })
     }
   }
 }

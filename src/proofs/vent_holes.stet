@@ -1,4 +1,4 @@
-part of vents
+part of vent_holes
 
 spec fn Vents.holes_before(self, end: Int) -> [Square] {
   if end <= 0 or end > @marks.size { return [] }

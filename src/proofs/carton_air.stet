@@ -1,4 +1,4 @@
-part of ventilation
+part of carton_air
 
 proof fn row_counts_squares(row: [Bool], squares: [Square], y: Int, left: Int, right: Int) {
   require 0 <= left <= right <= row.size, squares.all_distinct(square => square)
@@ -53,7 +53,7 @@ proof fn open_squares_are_air(
     == air_of(stack[level].cartons[index], stack)
 
   carton = stack[level].cartons[index]
-  holes = carton.vents.holes().filter(vent => is_open(stack, vent))
+  holes = carton.vents.holes().filter(hole => is_open(stack, hole))
   prove every square: Square {
     holes.has(square) == (carton.outline.has(square) and is_open(stack, square))
   }
@@ -93,8 +93,8 @@ proof fn tallies_are_blockages(
   claim are_blockages_of(blockages, carton, stack)
 
   prove every level: Size {
-    every vent in carton.vents.holes() {
-      (blockers.get(vent) == level) == is_lowest_blocker(stack, level, vent)
+    every hole in carton.vents.holes() {
+      (blockers.get(hole) == level) == is_lowest_blocker(stack, level, hole)
     }
   }
 }

@@ -1,5 +1,5 @@
 // The vent holes in one carton.
-part proofs/vents
+part proofs/vent_holes
 
 import ./grid { Rect, Square, area_of }
 
