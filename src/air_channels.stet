@@ -29,7 +29,7 @@ pub spec fn is_lowest_blocker(stack: [Frozen<Layer>], level: Size, square: Squar
 fn blocks(layer: Layer, square: Square) -> Bool {
   claim result == not leaves_clear(layer, square)
 
-  layer.carton_at(square) is some(carton) and not layer.cartons[carton].vents.has(square)
+  layer.carton_at(square) is some(index) and not layer.cartons[index].vents.has(square)
 }
 
 fn lowest_blocker(stack: [Frozen<Layer>], square: Square) -> Size? {

@@ -70,7 +70,7 @@ spec fn has_too_little(carton: Carton, stack: [Frozen<Layer>], minimums: Minimum
 
 spec fn is_short(member: Member, stack: [Frozen<Layer>], minimums: Minimums) -> Bool {
   member.is_in(stack)
-    and has_too_little(stack[member.level].cartons[member.carton], stack, minimums)
+    and has_too_little(stack[member.level].cartons[member.carton_index], stack, minimums)
 }
 
 // Lists the cartons with too little air, from the bottom up.
@@ -80,8 +80,8 @@ fn short_members(stack: [Frozen<Layer>], counts: [List<Int>], minimums: Minimums
   claim result.all_distinct(member => member)
 
   members.select(stack, member => {
-    carton = stack[member.level].cartons[member.carton]
-    counts[member.level][member.carton] < minimums.needed(carton)
+    carton = stack[member.level].cartons[member.carton_index]
+    counts[member.level][member.carton_index] < minimums.needed(carton)
   })
 }
 
@@ -186,7 +186,7 @@ fn group_alike(members: [Member], stack: [Frozen<Layer>]) -> List<List<Member>> 
     }
 
     prove not members[..at].has(member)
-    groups.get_or_insert(stack[member.level].cartons[member.carton].vents, []).push(member)
+    groups.get_or_insert(stack[member.level].cartons[member.carton_index].vents, []).push(member)
   }
 
   prove every first, one in groups {
@@ -248,10 +248,10 @@ pub fn shortfalls(
   groups = group_alike(short, stack)
   groups.map(members => {
     layer = stack[members[0].level]
-    blocked = blockages(layer.cartons[members[0].carton], air)
+    blocked = blockages(layer.cartons[members[0].carton_index], air)
     proof tallies_are_blockages(
       blocked,
-      layer.cartons[members[0].carton],
+      layer.cartons[members[0].carton_index],
       air.blockers,
       stack,
       layer.pallet,
@@ -290,7 +290,7 @@ pub proof fn shortfalls_decide_air(
   prove every level, layer in stack {
     every index, carton in layer.cartons {
       has_too_little(carton, stack, minimums)
-        == is_short(Member { level, carton: index }, stack, minimums)
+        == is_short(Member { level, carton_index: index }, stack, minimums)
     }
   }
 

@@ -18,7 +18,7 @@ pub data Findings {
   shortfalls: List<Shortfall>,
 }
 
-spec fn layers_of(plan: Plan) -> [Frozen<Layer>] { plan.stack.map(level => level.layer) }
+spec fn layers_of(plan: Plan) -> [Frozen<Layer>] { plan.stack.map(stacked => stacked.layer) }
 
 pub spec fn is_sound(plan: Plan) -> Bool {
   stack = layers_of(plan)
@@ -29,7 +29,7 @@ pub spec fn is_sound(plan: Plan) -> Bool {
 }
 
 pub fn examine(plan: Plan) -> Findings {
-  proved require every level in plan.stack { level.layer.pallet == plan.pallet }
+  proved require every stacked in plan.stack { stacked.layer.pallet == plan.pallet }
 
   // A stack passes exactly when it's sound, and each fault is found exactly when it's there.
   claim result.passes() == is_sound(plan)
@@ -56,7 +56,7 @@ pub fn examine(plan: Plan) -> Findings {
   claim has_air_of(result.carton_air, layers_of(plan))
   claim are_shortfalls_of(result.shortfalls, layers_of(plan), plan.minimum_air)
 
-  stack = plan.stack.map(level => level.layer)
+  stack = plan.stack.map(stacked => stacked.layer)
   supports = support.of_stack(stack)
   poorly_supported = support.poor_members(stack, supports, plan.minimum_support)
   proof support.support_leaves_nothing_hanging(stack, plan.minimum_support)

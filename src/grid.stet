@@ -18,6 +18,8 @@ pub fn Rect.depth(self) -> Int { @bottom - @top }
 pub fn Rect.area(self) -> Int { @width() * @depth() }
 pub fn Rect.corner(self) -> Square { Square { x: @left, y: @top } }
 
+// Claims use this in place of `Rect.area`, so that a slip there can't change them too. Nor can it
+// overflow.
 pub spec fn area_of(outline: Rect) -> Int {
   (outline.right - outline.left) * (outline.bottom - outline.top)
 }

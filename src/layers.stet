@@ -148,4 +148,4 @@ pub fn Layer.add(edit self, take carton: Carton) {
 }
 
 // One layer of the stack. Those that repeat share their Layer.
-pub data Level { label: Text, layer: Frozen<Layer> }
+pub data StackedLayer { label: Text, layer: Frozen<Layer> }

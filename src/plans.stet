@@ -1,7 +1,7 @@
 // Reads a plan: the declarations and drawings, in any order, and then the stacking list.
 // The modules in plans/ read the parts, and `parse` sets the order in which mistakes are found.
 import ./grid { Pallet }
-import ./layers { CartonSize, Level }
+import ./layers { CartonSize, StackedLayer }
 import ./minimums { Minimums }
 import ./plans/declarations
 import ./plans/drawn_layers
@@ -15,7 +15,7 @@ pub data Plan {
   minimum_support: Minimums,
   minimum_air: Minimums,
   sizes: List<CartonSize>,
-  stack: List<Level>,  // from the bottom up
+  stack: List<StackedLayer>,  // from the bottom up
 }
 
 fn missing(example: Str) -> PlanError {
@@ -25,8 +25,8 @@ fn missing(example: Str) -> PlanError {
 pub fn parse(text: Str) -> Plan {
   // Every layer that's stacked is on the plan's pallet, with cartons of the plan's sizes.
   claim if succeeds {
-    result.stack.size > 0 and every level in result.stack {
-      level.layer.is_made_for(result.pallet, result.sizes) and level.layer.cartons.size > 0
+    result.stack.size > 0 and every stacked in result.stack {
+      stacked.layer.is_made_for(result.pallet, result.sizes) and stacked.layer.cartons.size > 0
     }
   }
 

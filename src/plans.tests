@@ -5,7 +5,8 @@ test "a plan gives its pallet, its minimum, its sizes and its stack" {
   expect parsed.pallet == Pallet { width: 4, depth: 2 }
   expect parsed.minimum_support == Minimums { for_all: 75 }
   expect parsed.sizes.map(size => size.name) == ["small", "long"]
-  expect parsed.stack.map(level => (level.label, level.layer.cartons.size)) == [("A", 1), ("A", 1)]
+  expect parsed.stack.map(stacked => (stacked.label, stacked.layer.cartons.size))
+    == [("A", 1), ("A", 1)]
 }
 
 test "the list starts at the first line that's just `stack`" {

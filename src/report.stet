@@ -59,11 +59,11 @@ fn share(squares: Int, area: Int) -> Text {
 fn squares_supported(support: Support) -> Text { share(support.supported, support.area) }
 
 fn count_of_size(plan: Plan, size: CartonSize) -> Int {
-  plan.stack.sum(level => level.layer.cartons.count(carton => carton.size == size))
+  plan.stack.sum(stacked => stacked.layer.cartons.count(carton => carton.size == size))
 }
 
 fn cartons_section(plan: Plan) -> Text {
-  total = plan.stack.sum(level => level.layer.cartons.size)
+  total = plan.stack.sum(stacked => stacked.layer.cartons.size)
   rows: List<List<Text>> = plan.sizes.map(size => {
     [size.name, "{size.width} x {size.depth}", "{count_of_size(plan, size)}"]
   })
@@ -81,10 +81,10 @@ fn least_support(supports: [Support]) -> Int {
     else panic("a plan has no empty layer")
 }
 
-fn least_air(found: Findings, index: Size) -> Int {
-  cartons = found.plan.stack[index].layer.cartons
-  shares = List.filled_by(cartons.size, position => {
-    percent(found.carton_air[index][position], cartons[position].outline.area())
+fn least_air(found: Findings, level: Size) -> Int {
+  cartons = found.plan.stack[level].layer.cartons
+  shares = List.filled_by(cartons.size, index => {
+    percent(found.carton_air[level][index], cartons[index].outline.area())
   })
 
   shares.min() else panic("a plan has no empty layer")
@@ -99,15 +99,15 @@ table LayerColumn | heading: Str    | alignment: unicode.Align {
   least_air       | "Least air"     | :right
 }
 
-fn LayerColumn.cell(self, found: Findings, index: Size) -> Text {
-  supports = found.supports[index]
+fn LayerColumn.cell(self, found: Findings, level: Size) -> Text {
+  supports = found.supports[level]
   match self {
-    :number => "{index + 1}"
-    :pattern => found.plan.stack[index].label
+    :number => "{level + 1}"
+    :pattern => found.plan.stack[level].label
     :cartons => "{supports.size}"
     :least_support => "{least_support(supports)}%"
     :bridging => "{supports.count(support => support.is_bridging())}"
-    :least_air => "{least_air(found, index)}%"
+    :least_air => "{least_air(found, level)}%"
   }
 }
 
@@ -115,8 +115,8 @@ fn layers_section(found: Findings) -> Text {
   columns =
     LayerColumn.all.filter(column => column is not :least_air or shows_carton_air(found.plan))
   var rows: List<List<Text>> = [columns.map(column => "{column.heading}")]
-  for index in 0..found.plan.stack.size {
-    rows.push(columns.map(column => column.cell(found, index)))
+  for level in 0..found.plan.stack.size {
+    rows.push(columns.map(column => column.cell(found, level)))
   }
 
   section("Layers, from the bottom up:", aligned(rows, columns.map(column => column.alignment)))
@@ -124,7 +124,7 @@ fn layers_section(found: Findings) -> Text {
 
 fn poor_support_line(member: Member, found: Findings) -> Text {
   carton = carton_of(member, found.plan)
-  supported = squares_supported(found.supports[member.level][member.carton])
+  supported = squares_supported(found.supports[member.level][member.carton_index])
   needed = support.needed(carton, found.plan.minimum_support)
   "layer {member.level + 1}, {carton_name(carton)}: {supported}, needs {needed}"
 }
@@ -150,7 +150,7 @@ fn support_section(found: Findings) -> Text {
 }
 
 fn carton_of(member: Member, plan: Plan) -> read Carton {
-  plan.stack[member.level].layer.cartons[member.carton]
+  plan.stack[member.level].layer.cartons[member.carton_index]
 }
 
 fn tower_line(tower: Tower, plan: Plan) -> Text {
@@ -167,14 +167,14 @@ fn towers_section(found: Findings) -> Text {
     return section("Towers: {lines.size} that nothing ties together", lines)
   }
 
-  level = towers.untied_above(found.supports) else return section("Towers: none", [])
-  section("Towers: none", ["note: no carton above layer {level} bridges, so the top isn't tied"])
+  number = towers.untied_above(found.supports) else return section("Towers: none", [])
+  section("Towers: none", ["note: no carton above layer {number} bridges, so the top isn't tied"])
 }
 
 fn channel_line(channel: Channel, plan: Plan) -> Text {
   extent = Rect.around(channel.squares.map(Rect.of_square))
   has_vent = channel.squares.any(square => {
-    plan.stack.any(level => level.layer.carton_at(square) is not none)
+    plan.stack.any(stacked => stacked.layer.carton_at(square) is not none)
   })
 
   route = if has_vent { "through vent holes" } else { "over bare pallet" }
@@ -236,7 +236,7 @@ fn layer_runs(members: [Member]) -> List<Run> {
 fn shortfall_lines(shortfall: Shortfall, found: Findings) -> List<Text> {
   lowest = shortfall.members[0]
   carton = carton_of(lowest, found.plan)
-  air = share(found.carton_air[lowest.level][lowest.carton], carton.outline.area())
+  air = share(found.carton_air[lowest.level][lowest.carton_index], carton.outline.area())
   needed = found.plan.minimum_air.needed(carton)
   place = "{carton_name(carton)} in {numbered("layer", layer_runs(shortfall.members))}"
   var lines: List<Text> = ["{place}: {air}, needs {needed}"]
@@ -268,24 +268,24 @@ fn result_section(found: Findings) -> Text {
 
 // Draws a layer as it's stacked, and says what each of its cartons rests on and how much air it
 // gets.
-fn detail_section(found: Findings, index: Size) -> Text {
-  level = found.plan.stack[index]
-  var lines = drawing.draw(level.layer)
-  for position, support in found.supports[index] {
-    carton = level.layer.cartons[position]
-    base = if index == 0 { "the pallet" } else { squares_supported(support) }
+fn detail_section(found: Findings, level: Size) -> Text {
+  stacked = found.plan.stack[level]
+  var lines = drawing.draw(stacked.layer)
+  for index, support in found.supports[level] {
+    carton = stacked.layer.cartons[index]
+    base = if level == 0 { "the pallet" } else { squares_supported(support) }
     lines.push("{carton_name(carton)} rests on {base}")
     for contact in support.contacts {
-      below = found.plan.stack[index - 1].layer.cartons[contact.carton]
+      below = found.plan.stack[level - 1].layer.cartons[contact.carton_index]
       lines.push("  {contact.squares} on {carton_name(below)}")
     }
 
     if shows_carton_air(found.plan) {
-      lines.push("  air: {share(found.carton_air[index][position], carton.outline.area())}")
+      lines.push("  air: {share(found.carton_air[level][index], carton.outline.area())}")
     }
   }
 
-  section("Layer {index + 1}, {level.label}:", lines)
+  section("Layer {level + 1}, {stacked.label}:", lines)
 }
 
 pub fn write(found: Findings, with_detail: Bool) -> Text {
@@ -302,7 +302,7 @@ pub fn write(found: Findings, with_detail: Bool) -> Text {
 
   if shows_carton_air(found.plan) { sections.push(carton_air_section(found)) }
   if with_detail {
-    for index in 0..found.plan.stack.size { sections.push(detail_section(found, index)) }
+    for level in 0..found.plan.stack.size { sections.push(detail_section(found, level)) }
   }
 
   sections.push(result_section(found))

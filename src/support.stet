@@ -4,8 +4,8 @@ import ./layers { Carton, Layer }
 import ./members { Member }
 import ./minimums { Minimums }
 
-// `carton` is a position in the layer below, and `squares` is how many squares lie on that carton.
-pub data Contact { carton: Size, squares: Int }
+// How many squares lie on one carton of the layer below.
+pub data Contact { carton_index: Size, squares: Int }
 
 pub data Support {
   supported: Int,  // squares
@@ -48,17 +48,17 @@ pub spec fn shared_area(a: Rect, b: Rect) -> Int {
 // each has the number of squares that lie on its carton.
 pub spec fn are_contacts_of(contacts: [Contact], outline: Rect, below: Layer) -> Bool {
   every contact in contacts {
-    contact.carton < below.cartons.size
-      and outline.overlaps(below.cartons[contact.carton].outline)
-      and contact.squares == shared_area(outline, below.cartons[contact.carton].outline)
+    contact.carton_index < below.cartons.size
+      and outline.overlaps(below.cartons[contact.carton_index].outline)
+      and contact.squares == shared_area(outline, below.cartons[contact.carton_index].outline)
   }
     and every index, carton in below.cartons {
       if outline.overlaps(carton.outline) {
-        any contact in contacts { contact.carton == index }
+        any contact in contacts { contact.carton_index == index }
       }
     }
     and every j in 0..contacts.size {
-      every i in 0..j { contacts[i].carton < contacts[j].carton }
+      every i in 0..j { contacts[i].carton_index < contacts[j].carton_index }
     }
 }
 
@@ -104,13 +104,13 @@ fn on_layer(outline: Rect, below: Layer) -> Support {
         (shares.get(index) else 0) == shared_before(outline, carton.outline, x, y)
       }
 
-      carton = below.carton_at(Square { x, y }) else continue
+      carton_index = below.carton_at(Square { x, y }) else continue
       supported += 1
-      shares.increment(carton)
+      shares.increment(carton_index)
     }
   }
 
-  var contacts = shares.map((carton, squares) => Contact { carton, squares })
+  var contacts = shares.map((carton_index, squares) => Contact { carton_index, squares })
   spec unsorted = contacts
   prove every index, carton in below.cartons {
     (shares.get(index) else 0) == shared_area(outline, carton.outline)
@@ -121,13 +121,13 @@ fn on_layer(outline: Rect, below: Layer) -> Support {
   }
 
   prove every index, _ in shares {
-    any contact in contacts { contact.carton == index }
+    any contact in contacts { contact.carton_index == index }
   }
 
-  prove contacts.all_distinct(contact => contact.carton)
-  contacts.sort_by(contact => contact.carton)
+  prove contacts.all_distinct(contact => contact.carton_index)
+  contacts.sort_by(contact => contact.carton_index)
   proof permutation_has_same_items(contacts, unsorted)
-  proof permutation_distinct(contacts, unsorted, contact => contact.carton)
+  proof permutation_distinct(contacts, unsorted, contact => contact.carton_index)
   Support { supported, area: outline.area(), contacts }
 }
 
@@ -214,7 +214,11 @@ spec fn lacks_support(carton: Carton, below: Layer, minimums: Minimums) -> Bool 
 spec fn is_poorly_supported(member: Member, stack: [Frozen<Layer>], minimums: Minimums) -> Bool {
   member.is_in(stack)
     and member.level > 0
-    and lacks_support(stack[member.level].cartons[member.carton], stack[member.level - 1], minimums)
+    and lacks_support(
+      stack[member.level].cartons[member.carton_index],
+      stack[member.level - 1],
+      minimums,
+    )
 }
 
 // Each poorly supported carton is listed once, and no other is.
@@ -245,14 +249,14 @@ pub fn poor_members(
   claim (result.size == 0) == is_well_supported(stack, minimums)
 
   poor = members.select(stack, member => {
-    carton = stack[member.level].cartons[member.carton]
-    is_poor(carton, supports[member.level][member.carton].supported, minimums)
+    carton = stack[member.level].cartons[member.carton_index]
+    is_poor(carton, supports[member.level][member.carton_index].supported, minimums)
   })
 
   prove every level, layer in stack {
     every index, carton in layer.cartons {
       (level > 0 and lacks_support(carton, stack[level - 1], minimums))
-        == poor.has(Member { level, carton: index })
+        == poor.has(Member { level, carton_index: index })
     }
   }
 

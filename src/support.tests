@@ -13,7 +13,7 @@ test "a carton rests on the squares of the layer just below it" {
     Support {
       supported: 6,
       area: 6,
-      contacts: [Contact { carton: 0, squares: 2 }, Contact { carton: 1, squares: 4 }],
+      contacts: [Contact { carton_index: 0, squares: 2 }, Contact { carton_index: 1, squares: 4 }],
     },
     Support { supported: 0, area: 4, contacts: [] },
   ]

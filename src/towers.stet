@@ -45,11 +45,11 @@ data Numbering { members: List<Member>, starts: List<Size> }
 spec fn Numbering.is_of(self, stack: [Frozen<Layer>]) -> Bool {
   @starts.size == stack.size
     and every at, member in @members {
-      member.is_in(stack) and @starts[member.level] + member.carton == at
+      member.is_in(stack) and @starts[member.level] + member.carton_index == at
     }
     and every level, layer in stack {
-      every carton in 0..layer.cartons.size {
-        @members.get(@starts[level] + carton) == Member { level, carton }
+      every carton_index in 0..layer.cartons.size {
+        @members.get(@starts[level] + carton_index) == Member { level, carton_index }
       }
     }
 }
@@ -60,7 +60,10 @@ fn number_cartons(stack: [Frozen<Layer>]) -> Numbering {
   var members = List<Member>(), starts = List<Size>()
   for level, layer in stack {
     starts.push(members.size)
-    members.append(List.filled_by(layer.cartons.size, carton => Member { level, carton }))
+    members.append(List.filled_by(layer.cartons.size, carton_index => Member {
+      level,
+      carton_index,
+    }))
   }
 
   Numbering { members, starts }
@@ -84,8 +87,9 @@ fn Numbering.links(self, stack: [Frozen<Layer>], supports: [List<Support>]) -> L
   var links = List<Link>()
   for from, member in @members {
     if member.level == 0 { continue }
-    contacts = supports[member.level][member.carton].contacts
-    added = contacts.map(contact => Link { from, to: @starts[member.level - 1] + contact.carton })
+    contacts = supports[member.level][member.carton_index].contacts
+    added =
+      contacts.map(contact => Link { from, to: @starts[member.level - 1] + contact.carton_index })
 
     prove every to, lower in @members {
       if rests_on(member, lower, stack) { added.has(Link { from, to }) }
@@ -106,7 +110,7 @@ fn groups(stack: [Frozen<Layer>], supports: [List<Support>]) -> List<Tower> {
   links = numbering.links(stack, supports)
   prove every member: Member { members.has(member) == member.is_in(stack) } by {
     prove if member.is_in(stack) {
-      members.get(numbering.starts[member.level] + member.carton) == member
+      members.get(numbering.starts[member.level] + member.carton_index) == member
     }
   }
 

@@ -8,7 +8,7 @@ const right_tie: List<Text> = ["...++.", "...++."]
 fn towers_in(drawings: List<List<Text>>) -> List<List<(Size, Size)>> {
   stack = stacked(drawings)
   towers = find(stack, support.of_stack(stack))
-  towers.map(tower => tower.members.map(member => (member.level, member.carton)))
+  towers.map(tower => tower.members.map(member => (member.level, member.carton_index)))
 }
 
 test "columns are towers, though their sides touch" {

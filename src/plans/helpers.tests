@@ -1,5 +1,5 @@
 // The tests in this folder read whole plans, most of which are this one after an edit.
-import ../layers { Level }
+import ../layers { StackedLayer }
 import ../plans
 
 pub const plan = """
@@ -23,7 +23,7 @@ pub fn refusal_of(text: Str) -> Text {
 // Says why the plan above is refused after one edit.
 pub fn refusal(part: Str, replacement: Str) -> Text { refusal_of(plan.replace(part, replacement)) }
 
-pub fn stack_of(list: Str) -> List<Level> {
+pub fn stack_of(list: Str) -> List<StackedLayer> {
   plans.parse(plan.replace("stack\n  A", "stack\n{list}")).stack
 }
 

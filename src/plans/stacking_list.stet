@@ -1,6 +1,6 @@
 // Reads the stacking list: its repeats, and the name and the moves of each layer.
 import ../grid { Pallet }
-import ../layers { Layer, Level }
+import ../layers { Layer, StackedLayer }
 import ../moves { Move, Patterns }
 import ./limits { LimitedStack, is_within_limits }
 import ./lines { Line }
@@ -37,7 +37,7 @@ spec fn is_listed_as(words: [Str], layer: Layer, drawn: Map<Text, Frozen<Layer>>
 }
 
 // Reads a layer's name and then its moves, which are made in the order that they're written.
-fn parse_level(line: Line, entry: Str, edit patterns: Patterns) -> Level {
+fn parse_entry(line: Line, entry: Str, edit patterns: Patterns) -> StackedLayer {
   claim identical(patterns.drawn, old patterns.drawn)
   claim if succeeds { comes_from(result.layer, patterns.drawn) }
   claim if succeeds {
@@ -49,7 +49,7 @@ fn parse_level(line: Line, entry: Str, edit patterns: Patterns) -> Level {
   layer = patterns.drawn.get(name) else fail line.error("no layer called {name} is drawn")
   pairs = words[1..].chunks(2).list()
   written = pairs.map(pair => parse_move(line, pair.join(" "), layer.pallet))
-  Level { label: words.join(" "), layer: patterns.make(name, written) }
+  StackedLayer { label: words.join(" "), layer: patterns.make(name, written) }
 }
 
 // Splits `repeat 3: A, B` into its count and its layers. A line with no colon isn't a repeat.
@@ -72,18 +72,18 @@ fn check_indent_after(repeat_line: Line, line: Line) {
   }
 }
 
-fn parse_entries(line: Line, entries: Str, edit patterns: Patterns) -> List<Level> {
+fn parse_entries(line: Line, entries: Str, edit patterns: Patterns) -> List<StackedLayer> {
   claim identical(patterns.drawn, old patterns.drawn)
   claim if succeeds {
-    every level in result { comes_from(level.layer, patterns.drawn) }
+    every stacked in result { comes_from(stacked.layer, patterns.drawn) }
   }
 
-  entries.split(',').list().map(entry => parse_level(line, entry, edit patterns))
+  entries.split(',').list().map(entry => parse_entry(line, entry, edit patterns))
 }
 
-pub fn parse(list: [Line], drawn: Map<Text, Frozen<Layer>>, pallet: Pallet) -> List<Level> {
+pub fn parse(list: [Line], drawn: Map<Text, Frozen<Layer>>, pallet: Pallet) -> List<StackedLayer> {
   claim if succeeds {
-    every level in result { comes_from(level.layer, drawn) }
+    every stacked in result { comes_from(stacked.layer, drawn) }
   }
 
   claim if succeeds { is_within_limits(result, pallet) }
@@ -99,5 +99,5 @@ pub fn parse(list: [Line], drawn: Map<Text, Frozen<Layer>>, pallet: Pallet) -> L
     stack.add(line, parse_entries(line, entries, edit patterns), count)
   }
 
-  stack.levels
+  stack.layers
 }

@@ -5,9 +5,9 @@ import ./helpers { plan, plan_of_side, refusal, refusal_of, stack_of }
 
 test "layers repeat in the order that they're listed" {
   stack = stack_of("A mirrored front-back\nrepeat 2: A,A  turned 180\nA, A")
-  expect stack.map(level => level.label)
+  expect stack.map(stacked => stacked.label)
     == ["A mirrored front-back", "A", "A turned 180", "A", "A turned 180", "A", "A"]
-  expect stack.map(level => level.layer.cartons[0].outline.left) == [0, 0, 2, 0, 2, 0, 0]
+  expect stack.map(stacked => stacked.layer.cartons[0].outline.left) == [0, 0, 2, 0, 2, 0, 0]
 }
 
 // The last of these only names a layer that's called `repeat`.
@@ -42,7 +42,7 @@ test "moves are made in the order that they're written" {
     "pallet 3 x 3\nminimum support 1%\ncarton c 2 x 2\nlayer A\n++.\n++.\n...\n\nstack\n"
   list = "A turned 90 mirrored left-right, A mirrored left-right turned 90"
   expect plans.parse(square_plan + list).stack
-      .map(level => level.layer.cartons[0].outline.corner().place())
+      .map(stacked => stacked.layer.cartons[0].outline.corner().place())
     == ["row 1, column 1", "row 2, column 2"]
 }
 
