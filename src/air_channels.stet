@@ -133,23 +133,9 @@ pub spec fn are_blockers_of(
 }
 
 pub fn follow(stack: [Frozen<Layer>], pallet: Pallet) -> Air {
-  // A channel is open only if every layer leaves it clear.
-  claim every channel in result.channels {
-    every square in channel.squares { pallet.deck().has(square) and is_open(stack, square) }
-  }
-
-  claim every channel in result.channels { channel.squares.size > 0 }
-
-  // No open square is missed.
-  claim every square: Square {
-    if pallet.deck().has(square) and is_open(stack, square) {
-      any channel in result.channels { channel.squares.has(square) }
-    }
-  }
-
+  // A channel is open only if every layer leaves it clear, and no open square is missed.
   claim are_channels_of(result.channels, stack, pallet)
   claim result.channels.is_empty() == not lets_air_through(stack, pallet)
-
   claim are_blockers_of(result.blockers, stack, pallet)
 
   var open = List<Square>(), blockers = Map<Square, Size>()

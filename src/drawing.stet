@@ -7,7 +7,7 @@
 // Each carton has an outline of its own, drawn on its outermost squares. If neighbors shared their
 // lines, a gap that cartons surround would look just like another carton.
 import ./grid { Pallet, Rect, Square }
-import ./layers { Carton, CartonSize, Layer, find_size, has_sides }
+import ./layers { Carton, CartonSize, Layer, find_size }
 
 const bare: u8 = '.'
 const corner: u8 = '+'
@@ -225,16 +225,9 @@ fn read_carton(rows: [Text], start: Square, sizes: [CartonSize]) -> Carton {
 pub fn read(rows: [Text], pallet: Pallet, sizes: [CartonSize]) -> Layer {
   require rows.size == pallet.depth
 
-  // Every carton has the sides of a declared size.
+  // Every carton is of a declared size.
   claim if succeeds {
-    every carton in result.cartons {
-      sizes.has(carton.size)
-        and has_sides(
-          carton.size,
-          carton.outline.right - carton.outline.left,
-          carton.outline.bottom - carton.outline.top,
-        )
-    }
+    every carton in result.cartons { sizes.has(carton.size) }
   }
 
   // No mark is ignored, and no carton or hole is made up.

@@ -124,7 +124,6 @@ pub fn Layer.has_room(self, outline: Rect) -> Bool {
 }
 
 pub fn Layer.add(edit self, take carton: Carton) {
-  require @has_room(carton.outline)
   proved require @is_free(carton.outline)
   claim identical(@cartons, old @cartons + [old carton]) and @pallet == old @pallet
 

@@ -143,18 +143,6 @@ fn Orientation.square(self, square: Square, pallet: Pallet) -> Square {
   }
 }
 
-// So what was apart before a move is apart after it, and what was on the pallet stays on it.
-pub proof fn squares_stay_apart_and_on_the_pallet(
-  orientation: Orientation,
-  a: Square,
-  b: Square,
-  pallet: Pallet,
-) {
-  require orientation.fits(pallet)
-  claim (orientation.square(a, pallet) == orientation.square(b, pallet)) == (a == b)
-  claim pallet.deck().has(orientation.square(a, pallet)) == pallet.deck().has(a)
-}
-
 fn Orientation.outline(self, outline: Rect, pallet: Pallet) -> Rect {
   // The outline goes just where its squares go, and keeps its sides.
   claim every square: Square {

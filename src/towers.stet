@@ -1,5 +1,5 @@
 // Finds the parts of a stack that nothing ties together.
-import ./chains { Link, are_groups_of, are_joined, is_listed }
+import ./chains { Link, are_groups_of, are_joined }
 import ./layers { Layer }
 import ./members { Member, carton_of }
 import ./support { Support, has_contacts_of }

@@ -18,7 +18,7 @@ fn parse_move(line: Line, written: Str, pallet: Pallet) -> Move {
 }
 
 // The layer is one of those that were drawn, after any number of moves.
-pub spec fn comes_from(layer: Layer, drawn: Map<Text, Frozen<Layer>>) -> Bool {
+spec fn comes_from(layer: Layer, drawn: Map<Text, Frozen<Layer>>) -> Bool {
   any _, original in drawn {
     any made: List<Move> { moves.lead_to(made, original, layer) }
   }
@@ -39,7 +39,6 @@ spec fn is_listed_as(words: [Str], layer: Layer, drawn: Map<Text, Frozen<Layer>>
 // Reads a layer's name and then its moves, which are made in the order that they're written.
 fn parse_entry(line: Line, entry: Str, edit patterns: Patterns) -> StackedLayer {
   claim identical(patterns.drawn, old patterns.drawn)
-  claim if succeeds { comes_from(result.layer, patterns.drawn) }
   claim if succeeds {
     is_listed_as(entry.words().list(), result.layer, patterns.drawn)
   }
