@@ -4,7 +4,7 @@ import ./air_channels { Air, Channel }
 import ./carton_air { Shortfall }
 import ./drawing
 import ./findings { Findings }
-import ./grid { Rect, Square }
+import ./grid { Rect }
 import ./layers { Carton, CartonSize }
 import ./members { Member }
 import ./minimums { Minimums }
@@ -12,12 +12,14 @@ import ./plans { Plan }
 import ./support { Support }
 import ./towers { Tower }
 
+fn indented(line: Str) -> Text { "  {line}\n" }
+
 fn section(heading: Str, lines: [Text]) -> Text {
-  "{heading}\n" + lines.map(line => "  {line}\n").join("")
+  "{heading}\n" + lines.map(line => indented(line)).join("")
 }
 
-fn aligned(rows: [List<Text>], alignments: [unicode.Align]) -> List<Text> {
-  unicode.format_table(rows, alignments).lines().map(line => "{line}")
+fn table_section(heading: Str, rows: [List<Text>], alignments: [unicode.Align]) -> Text {
+  "{heading}\n" + unicode.format_table(rows, alignments).lines().map(indented).join("")
 }
 
 // Unlike `with_noun`, this has no thousands separators, so that it matches the other numbers.
@@ -69,7 +71,7 @@ fn cartons_section(plan: Plan) -> Text {
   })
 
   heading = "Cartons: {total} in {counted(plan.stack.size, "layer")}"
-  section(heading, aligned(rows, [:left, :left, :right]))
+  table_section(heading, rows, [:left, :left, :right])
 }
 
 // A plan with any `minimum air` line, even of 0%, is shown each carton's air: in a column of the
@@ -77,8 +79,9 @@ fn cartons_section(plan: Plan) -> Text {
 fn shows_carton_air(plan: Plan) -> Bool { not plan.minimum_air.is_empty() }
 
 fn least_support(supports: [Support]) -> Int {
-  supports.map(support => percent(support.supported, support.area)).min()
+  least = supports.min_by(support => percent(support.supported, support.area))
     else panic("a plan has no empty layer")
+  percent(least.supported, least.area)
 }
 
 fn least_air(found: Findings, level: Size) -> Int {
@@ -119,7 +122,7 @@ fn layers_section(found: Findings) -> Text {
     rows.push(columns.map(column => column.cell(found, level)))
   }
 
-  section("Layers, from the bottom up:", aligned(rows, columns.map(column => column.alignment)))
+  table_section("Layers, from the bottom up:", rows, columns.map(column => column.alignment))
 }
 
 fn poor_support_line(member: Member, found: Findings) -> Text {
