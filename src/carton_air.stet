@@ -69,8 +69,7 @@ spec fn has_too_little(carton: Carton, stack: [Frozen<Layer>], minimums: Minimum
 }
 
 spec fn is_short(member: Member, stack: [Frozen<Layer>], minimums: Minimums) -> Bool {
-  member.is_in(stack)
-    and has_too_little(stack[member.level].cartons[member.carton_index], stack, minimums)
+  member.is_in(stack) and has_too_little(carton_of(member, stack), stack, minimums)
 }
 
 // Lists the cartons with too little air, from the bottom up.

@@ -9,6 +9,7 @@ pub spec fn Member.is_in(self, stack: [Frozen<Layer>]) -> Bool {
   @level < stack.size and @carton_index < stack[@level].cartons.size
 }
 
+// Only claims use this. The code looks its cartons up for itself.
 pub spec fn carton_of(member: Member, stack: [Frozen<Layer>]) -> Carton {
   stack[member.level].cartons[member.carton_index]
 }

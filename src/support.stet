@@ -1,7 +1,7 @@
 // Works out what each carton rests on, and whether that's enough.
 import ./grid { Rect, Square, area_of }
 import ./layers { Carton, Layer }
-import ./members { Member }
+import ./members { Member, carton_of }
 import ./minimums { Minimums }
 
 // How many squares lie on one carton of the layer below.
@@ -214,11 +214,7 @@ spec fn lacks_support(carton: Carton, below: Layer, minimums: Minimums) -> Bool 
 spec fn is_poorly_supported(member: Member, stack: [Frozen<Layer>], minimums: Minimums) -> Bool {
   member.is_in(stack)
     and member.level > 0
-    and lacks_support(
-      stack[member.level].cartons[member.carton_index],
-      stack[member.level - 1],
-      minimums,
-    )
+    and lacks_support(carton_of(member, stack), stack[member.level - 1], minimums)
 }
 
 // Each poorly supported carton is listed once, and no other is.
@@ -252,6 +248,10 @@ pub fn poor_members(
     carton = stack[member.level].cartons[member.carton_index]
     is_poor(carton, supports[member.level][member.carton_index].supported, minimums)
   })
+
+  prove every member: Member {
+    poor.has(member) == is_poorly_supported(member, stack, minimums)
+  }
 
   prove every level, layer in stack {
     every index, carton in layer.cartons {

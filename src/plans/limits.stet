@@ -43,7 +43,6 @@ fn repeated(layers: [StackedLayer], count: Int) -> List<StackedLayer> {
 // Puts the layers on top, `count` times. The limits are checked before any memory is taken.
 pub fn LimitedStack.add(edit self, line: Line, layers: [StackedLayer], count: Int) {
   require count >= 1
-  claim @pallet == old @pallet
 
   cartons = @cartons + i128(count) * layers.sum(stacked => stacked.layer.cartons.size)
   if cartons > max_cartons {
