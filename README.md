@@ -1,30 +1,21 @@
 # Pallet Layer Pattern Checker
 
-`palletcheck` reads drawings of a pallet's layers and a stacking list. It reports carton counts, poorly
-supported cartons, towers that nothing ties together, the air channels that run from bottom to top, and
-the cartons that get too little of that air.
+`palletcheck` checks a citrus packhouse's plan for stacking cartons on a pallet, before anyone stacks it.
+You draw each layer from above in a text file, and list the order in which the layers go. The program
+counts the cartons, and looks at three things that get fruit to its buyer in good condition:
 
-    stet release -o out/palletcheck                    # builds it
-    out/palletcheck examples/interlocked.plan          # passes
-    out/palletcheck examples/columns.plan              # fails: ten separate towers
-    out/palletcheck --detail < examples/faulty.plan    # also lists what each carton rests on
+- **Support.** A carton with too little under it sags or tips, and crushes the fruit.
+- **Interlocking.** Cartons that stand in separate towers can sway apart on the road. A carton that lies
+  across two others ties them together.
+- **Air.** The fruit is cooled by air that rises through the cartons' vent holes. One layer that covers a
+  hole closes that channel for the whole stack.
 
-It exits with 0 if the stack passes, and with 1 if it has a poorly supported carton, separate towers, no
-open air channel or a carton with too little air. It exits with 2 if the plan can't be read or has a
-mistake, which it places by line (and in a drawing by column), and with 3 if the report can't be written.
-A stack of more than a million cartons counts as a mistake, and so does one of more than 200 million
-squares (the pallet's squares times the layers).
+## Checking a plan
 
-Any other code means that there's no verdict. 102 is for running out of memory, unless the system kills
-the program first. That takes huge drawings, tens of millions of places where one carton rests on another,
-or very long names or lists of moves in a very tall stack, since the report repeats them for each layer.
-On a 1200 x 1000 grid, 48 different layers of ten cartons take about 0.25 GB, and 164 take about 0.7 GB.
-141 means that the report's reader went away, as with `| head`. 101 means a bug in the program, or that
-`--help` couldn't be written.
+This plan is examples/interlocked.plan. It has ten cartons in a layer, with `o` for their vent holes. It
+stacks four layers, and gives every second one a half turn.
 
-## Writing a plan
-
-    # One square is 100 mm here, but any scale will do.
+    # 400 x 300 mm cartons on a 1200 x 1000 mm pallet. One square is 100 mm.
     pallet 12 x 10
     minimum support 75%
     carton A15C 4 x 3
@@ -44,7 +35,66 @@ On a 1200 x 1000 grid, 48 different layers of ten cartons take about 0.25 GB, an
     stack
       repeat 2: A, A turned 180
 
-Sizes are width x depth, in grid squares. Declare as many cartons and draw as many layers as you need.
+Build the program, and run it on the plan:
+
+    stet release -o out/palletcheck
+    out/palletcheck examples/interlocked.plan
+
+It prints this report:
+
+    Cartons: 40 in 4 layers
+      A15C  4 x 3  40
+
+    Layers, from the bottom up:
+      Layer  Pattern       Cartons  Least support  Bridging
+          1  A                  10           100%         0
+          2  A turned 180       10           100%        10
+          3  A                  10           100%        10
+          4  A turned 180       10           100%        10
+
+    Support: every carton has at least 75%
+
+    Towers: none
+
+    Air channels: 4 open from bottom to top
+      row 2, column 2: 1 square through vent holes
+      row 2, column 11: 1 square through vent holes
+      row 9, column 2: 1 square through vent holes
+      row 9, column 11: 1 square through vent holes
+      layer 2 blocks 16 squares open below it
+      note: no air reaches 24 cartons
+
+    Air from above (o open, x blocked higher up, # blocked by the bottom layer):
+      ############
+      #o##x##x##o#
+      #x##x##x##x#
+      ############
+      ############
+      #xx##xx##xx#
+      ############
+      ############
+      #ox##xx##xo#
+      ############
+
+    Result: PASS
+
+The stack passes, because every carton is fully supported, the turned layers tie it together, and four
+channels are open. But the half turn covers most of the holes. The note `no air reaches 24 cartons` means
+that 24 of the 40 have no hole that's open from the bottom of the stack to the top. That's only a note,
+since this plan asks for no air in each carton. Add the line `minimum air 5%` under `minimum support 75%`,
+and it becomes a fault: the report lists those cartons, and ends in `Result: FAIL (too little air)`.
+
+Two more examples show stacks that fail. With no file named, the program reads standard input, and
+`--detail` also draws each layer and lists what each carton rests on.
+
+    out/palletcheck examples/columns.plan
+    out/palletcheck --detail < examples/faulty.plan
+
+## Writing a plan
+
+A plan declares its pallet, its minimums and its sizes of carton, draws its layers, and ends with the
+stacking list. Sizes are width x depth, in grid squares of any scale that you like. Declare as many
+cartons and draw as many layers as you need.
 
 **A comment** runs from a line's first `#` to its end. That `#` has to start the line or follow white
 space. Straight after any other character, as in `P#1`, it's a mistake. Inside a comment, `#` is free.
@@ -116,9 +166,26 @@ Each blocked hole is put down to the lowest layer that blocks it, below the cart
 Rows and columns count from 1 at the top left, after any turn or mirror. A carton is named by its top
 left square. `--detail` draws each layer as it's stacked.
 
-## What's proved, and what isn't
+## Exit codes and limits
 
-These rules are proved for every run that finishes:
+The program exits with 0 if the stack passes, and with 1 if it has a poorly supported carton, separate
+towers, no open air channel or a carton with too little air. It exits with 2 if the plan can't be read or
+has a mistake, which it places by line (and in a drawing by column), and with 3 if the report can't be
+written. A stack of more than a million cartons counts as a mistake, and so does one of more than 200
+million squares (the pallet's squares times the layers).
+
+Any other code means that there's no verdict:
+
+- 101 means a bug in the program, or that `--help` couldn't be written.
+- 102 means that memory ran out, though the system may kill the program first. That takes huge drawings,
+  tens of millions of places where one carton rests on another, or very long names or lists of moves in a
+  very tall stack, since the report repeats them for each layer. On a 1200 x 1000 grid, 48 different
+  layers of ten cartons take about 0.25 GB, and 164 take about 0.7 GB.
+- 141 means that the report's reader went away, as with `| head`.
+
+## What's proved, and what's only tested
+
+Stet's prover checks these rules for every possible plan, in every run that finishes:
 
 - **Comments.** What's cut from a line as its comment always begins with a `#` that starts the line or
   follows white space.
@@ -155,7 +222,7 @@ These rules are proved for every run that finishes:
 
 The proofs take the claims of Stet's own libraries as given. No rule depends on a check at run time.
 
-These jobs are only tested:
+These jobs are only tested, so they are known to be right only for the plans that were tried:
 
 - **Reading the plan's text.** The rules above are about the plan as it was read, so a misread plan could
   still get the wrong verdict. Reading covers finding comments and skipping lines that hold nothing else,
@@ -171,3 +238,5 @@ The tests compare whole reports with those of a separate, plain model on thousan
 Damaged plans have to be checked or refused with no crash. The built program is also run on the tallest
 stacks that are allowed, on a 1 mm grid and on a tiny one, and on many different drawings on a 1 mm grid.
 Smaller plans of that kind have to fit in 16 bytes for each square that's stacked.
+
+`stet prove --thorough` checks the proofs, and `stet test --thorough --scripts` runs the tests.
